@@ -1,0 +1,123 @@
+// Works out how one plane wave is reflected by a stack of transparent films, by the method of
+// characteristic matrices (Born and Wolf, Principles of Optics, section 1.6).
+
+import math { tau }
+
+// Whether the electric field is across the plane of incidence (s) or in it (p).
+pub type Plane = s | p
+
+// Fractions of the incoming power.
+pub data Split { reflectance: F64, transmittance: F64 }
+
+pub data Film { index: F64, thickness_nm: F64 }
+
+// A wave on its way from the incident medium to the substrate.
+pub type Wave {
+  plane: Plane,
+  wavenumber: F64,  // In a vacuum, in radians per nanometer.
+  incident_index: F64,
+  incident_normal: F64,  // The index times the cosine of the angle of incidence.
+  substrate_index: F64,
+}
+
+pub fn Wave.new(
+  plane: Plane,
+  wavelength_nm: F64,
+  angle_deg: F64,
+  incident_index: F64,
+  substrate_index: F64,
+) -> Wave {
+  incident_normal = incident_index * angle_deg.to_radians().cos()
+  Wave { plane, wavenumber: tau / wavelength_nm, incident_index, incident_normal, substrate_index }
+}
+
+// Returns (n cos θ)² in a medium, by Snell's law. It's negative beyond the critical angle. The
+// usual form, with a sine, would lose its digits at grazing incidence.
+fn Wave.normal_squared(self, index: F64) -> F64 {
+  (index - @incident_index) * (index + @incident_index) + @incident_normal * @incident_normal
+}
+
+// A medium's admittance is n cos θ divided by this. For p, the matrices follow the magnetic field
+// and not the electric one, so that nothing is divided by a cosine that's 0 at the critical angle.
+fn Wave.weight(self, index: F64) -> F64 {
+  match @plane {
+    :s => 1.0
+    :p => index * index
+  }
+}
+
+fn Wave.matrix(self, film: Film) -> Matrix {
+  squared = @normal_squared(film.index)
+  normal = squared.abs().sqrt()
+  weight = @weight(film.index)
+  depth = @wavenumber * film.thickness_nm
+  phase = depth * normal
+
+  if squared > 0.0 {
+    (sin, cos) = (phase.sin(), phase.cos())
+    Matrix { a: cos, b: sin * weight / normal, c: sin * normal / weight, d: cos, scale: 1.0 }
+  } else if squared < 0.0 {
+    // The wave only tunnels through. The entries are divided by cosh, which may overflow.
+    tanh = phase.tanh()
+    scale = 1.0 / phase.cosh()
+    Matrix { a: 1.0, b: tanh * weight / normal, c: -tanh * normal / weight, d: 1.0, scale }
+  } else {
+    // Both of those tend to this at the critical angle.
+    Matrix { ..identity, b: depth * weight }
+  }
+}
+
+// Neither fraction is worked out from the other, so their sum shows whether rounding has spoiled
+// them.
+fn Wave.split_by(self, stack: Matrix) -> Split {
+  entry = @incident_normal / @weight(@incident_index)
+
+  // Beyond the critical angle the substrate's admittance is imaginary, and it takes no power.
+  squared = @normal_squared(@substrate_index)
+  exit = squared.abs().sqrt() / @weight(@substrate_index)
+  (exit_re, exit_im) = if squared < 0.0 { (0.0, -exit) } else { (exit, 0.0) }
+
+  // The two fields along the front surface, in the same units. Their sum is the incoming wave, and
+  // their difference is the reflected one.
+  (u_re, u_im) = (entry * (stack.a - stack.b * exit_im), entry * stack.b * exit_re)
+  (v_re, v_im) = (stack.d * exit_re, stack.c + stack.d * exit_im)
+  incoming = power(u_re + v_re, u_im + v_im)
+
+  Split {
+    reflectance: power(u_re - v_re, u_im - v_im) / incoming,
+    transmittance: 4.0 * entry * exit_re * stack.scale * stack.scale / incoming,
+  }
+}
+
+fn power(re: F64, im: F64) -> F64 { re * re + im * im }
+
+// The films are in the order that the wave meets them.
+pub fn Wave.split(self, films: [Film]) -> Split {
+  var stack = identity
+  for film in films { stack = stack.times(@matrix(film)) }
+  @split_by(stack)
+}
+
+// The complex matrix [[a, ib], [ic, d]] / scale. Without absorption, every product has this form.
+type Matrix { a: F64, b: F64, c: F64, d: F64, scale: F64 }
+
+const identity = Matrix { a: 1.0, b: 0.0, c: 0.0, d: 1.0, scale: 1.0 }
+
+fn Matrix.times(self, other: Matrix) -> Matrix {
+  product = Matrix {
+    a: @a * other.a - @b * other.c,
+    b: @a * other.b + @b * other.d,
+    c: @c * other.a + @d * other.c,
+    d: @d * other.d - @c * other.b,
+    scale: @scale * other.scale,
+  }
+
+  product.rescaled()
+}
+
+// A mirror's entries grow exponentially with its layers, and would overflow without this.
+fn Matrix.rescaled(self) -> Matrix {
+  size = @a.abs() + @b.abs() + @c.abs() + @d.abs()
+  if 1e-50 <= size <= 1e50 { return self }
+  Matrix { a: @a / size, b: @b / size, c: @c / size, d: @d / size, scale: @scale / size }
+}
