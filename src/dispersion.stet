@@ -1,0 +1,38 @@
+// How a transparent material's refractive index depends on the wavelength.
+
+pub data IndexPoint { wavelength_nm: F64, index: F64 }
+
+pub type Dispersion =
+  // The same index at every wavelength.
+  | constant(F64)
+  // Points in order of rising wavelength, which are joined by straight lines.
+  | measured(List<IndexPoint>)
+
+pub fn is_positive(x: F64) -> Bool { x > 0.0 and x.is_finite() }
+
+pub fn Dispersion.is_valid(self) -> Bool {
+  match self {
+    :constant(index) => is_positive(index)
+    :measured(points) => not points.is_empty()
+      and points.all(point => is_positive(point.wavelength_nm) and is_positive(point.index))
+      and every i in 1..points.size { points[i - 1].wavelength_nm < points[i].wavelength_nm }
+  }
+}
+
+// Returns none outside the measured range, where any index would be a guess.
+pub fn Dispersion.index_at(self, wavelength_nm: F64) -> F64? {
+  match self {
+    :constant(index) => index
+    :measured(points) => interpolate(points, wavelength_nm)
+  }
+}
+
+fn interpolate(points: [IndexPoint], wavelength_nm: F64) -> F64? {
+  next = points.partition_point(point => point.wavelength_nm < wavelength_nm)
+  above = try points.get(next)
+  if above.wavelength_nm == wavelength_nm { return above.index }
+
+  below = try points.get(next - 1)
+  along = (wavelength_nm - below.wavelength_nm) / (above.wavelength_nm - below.wavelength_nm)
+  below.index + along * (above.index - below.index)
+}

@@ -1,0 +1,39 @@
+fn measured(points: [(F64, F64)]) -> Dispersion {
+  :measured(points.map(((wavelength_nm, index)) => IndexPoint { wavelength_nm, index }))
+}
+
+fn titania() -> Dispersion { measured([(400.0, 2.5), (500.0, 2.25), (700.0, 2.0)]) }
+
+expect Dispersion.constant(1.38).index_at(10_600.0) == 1.38
+
+test "measured points are kept exactly, and joined by straight lines" {
+  expect titania().is_valid()
+  expect titania().index_at(400.0) == 2.5
+  expect titania().index_at(425.0) == 2.4375
+  expect titania().index_at(500.0) == 2.25
+  expect titania().index_at(600.0) == 2.125
+  expect titania().index_at(700.0) == 2.0
+}
+
+test "nothing is guessed outside the measured range" {
+  expect titania().index_at(each(399.999, 700.001, F64.nan())) is none
+}
+
+test "one point covers one laser line" {
+  line = measured([(632.8, 1.457)])
+  expect line.is_valid()
+  expect line.index_at(632.8) == 1.457
+  expect line.index_at(633.0) is none
+}
+
+test "indexes and wavelengths are positive and finite" {
+  bad = each(0.0, -1.5, F64.nan(), F64.infinity())
+  expect not Dispersion.constant(bad).is_valid()
+  expect not measured([(500.0, bad)]).is_valid()
+  expect not measured([(bad, 1.5)]).is_valid()
+}
+
+test "empty, unsorted or repeated points aren't valid" {
+  expect not measured([]).is_valid()
+  expect not measured([(400.0, 1.5), (500.0, 1.5), (each(450.0, 500.0), 1.4)]).is_valid()
+}
