@@ -67,8 +67,8 @@ fn Wave.matrix(self, film: Film) -> Matrix {
   }
 }
 
-// Neither fraction is worked out from the other, so their sum shows whether rounding has spoiled
-// them.
+// Neither fraction is worked out from the other, so their sum shows if the product of the
+// matrices has lost its digits.
 fn Wave.split_by(self, stack: Matrix) -> Split {
   entry = @incident_normal / @weight(@incident_index)
 

@@ -1,0 +1,67 @@
+import ./src/problem { MissingIndex }
+import ./src/samples { fluoride, glass, head_on, layer, on_glass, titania }
+
+test "a spectrum has each wavelength at each angle, in the caller's order" {
+  light = Light { wavelengths_nm: [600.0, 500.0], angles_deg: [30.0, 0.0], polarization: :p }
+  points = spectrum(on_glass([]), light)
+  expect points.map(point => (point.ray.wavelength_nm, point.ray.angle_deg))
+    == [(600.0, 30.0), (500.0, 30.0), (600.0, 0.0), (500.0, 0.0)]
+  expect spectrum(on_glass([]), head_on([])).is_empty()
+}
+
+test "the first layer is the one that faces the light" {
+  design = on_glass([layer(fluoride, 100.0 / 1.38), layer(titania, 100.0 / 2.5)])
+  admittance = 1.5 * (1.38 / 2.5).powi(2)
+  expected = ((1.0 - admittance) / (1.0 + admittance)).powi(2)
+  expect spectrum(design, head_on([400.0]))[0].reflectance.is_near(expected, 1e-15)
+}
+
+test "unpolarized light is half s and half p" {
+  var light = Light { wavelengths_nm: [550.0], angles_deg: [45.0], polarization: :s }
+  s = spectrum(on_glass([]), light)[0].reflectance
+  expect s.is_near(0.0920, 1e-4)
+
+  // At 45 degrees, p's reflectance is the square of s's.
+  light.polarization = :p
+  expect spectrum(on_glass([]), light)[0].reflectance.is_near(s * s, 1e-15)
+
+  light.polarization = :unpolarized
+  expect spectrum(on_glass([]), light)[0].reflectance.is_near((s + s * s) / 2.0, 1e-15)
+}
+
+test "impossible light is refused" {
+  wavelength = each(0.0, -550.0, F64.nan(), F64.infinity())
+  expect spectrum(on_glass([]), head_on([550.0, wavelength])) fails :bad_wavelength(_)
+
+  light = Light { ..head_on([550.0]), angles_deg: [0.0, each(-1.0, 90.0, F64.nan())] }
+  expect spectrum(on_glass([]), light) fails :bad_angle(_)
+}
+
+test "only the materials in use need an index at the wavelength" {
+  expect spectrum(on_glass([layer(fluoride, 100.0)]), head_on([800.0])).size == 1
+  expect spectrum(on_glass([layer(titania, 100.0)]), head_on([800.0])) fails :missing_index(
+    MissingIndex { material: 3, .. }
+  )
+}
+
+// A filter that passes all the light at 400 nm, in a band that narrows with each pair of layers.
+// Whole quarter waves have diagonal products, which hardly round at all. So each is laid in two
+// halves, behind some more glass, which changes nothing for the light.
+fn cavity(pairs: Size) -> Design {
+  (high, low) = (layer(titania, 50.0 / 2.5), layer(fluoride, 50.0 / 1.38))
+  mirror = List.filled_by(4 * pairs, i => if i % 4 < 2 { high } else { low })
+  Design { ..on_glass([layer(glass, 30.0)] + mirror + mirror.reversed()), incident_medium: glass }
+}
+
+test "a filter that's a thousandth of a nanometer wide is still calculated" {
+  points = spectrum(cavity(10), head_on(List.filled_by(200, i => 400.0 + F64(i) * 1e-5)))
+  expect points[0].transmittance.is_near(1.0, 1e-9)
+  expect points[199].transmittance < 0.2
+}
+
+test "a result that rounding has spoiled is refused" {
+  expect spectrum(cavity(22), head_on([400.0 + 1e-10])) fails :imprecise(_)
+  expect spectrum(on_glass([layer(fluoride, 1e300)]), head_on([550.0])) fails :imprecise(_)
+}
+
+expect describe(:bad_angle(90.0)) == "an angle of 90 degrees isn't at least 0 and under 90"

@@ -1,0 +1,47 @@
+// A coating as the caller describes it.
+
+import ./dispersion { Dispersion }
+import ./problem { MissingIndex, Problem }
+
+pub data Material { index: Dispersion }
+
+pub data Layer {
+  // A position in the design's materials.
+  material: Int,
+  // The physical thickness, and not the optical one.
+  thickness_nm: F64,
+}
+
+pub data Design {
+  materials: List<Material>,
+  // The material that the light comes from, usually air.
+  incident_medium: Int,
+  // The material behind the last layer. Its far side isn't modeled.
+  substrate: Int,
+  // In the order that the light meets them, so the last is on the substrate.
+  layers: List<Layer>,
+}
+
+fn is_amount(x: F64) -> Bool { x >= 0.0 and x.is_finite() }
+
+fn Design.has_material(self, material: Int) -> Bool { 0 <= material < @materials.size }
+
+// These rules aren't in the types, since C++ that broke a type's rule would be aborted.
+pub fn Design.validate(self) fails Problem {
+  for at, material in @materials {
+    if not material.index.is_valid() { fail :bad_index(at) }
+  }
+
+  if not @has_material(@incident_medium) { fail :unknown_incident_medium }
+  if not @has_material(@substrate) { fail :unknown_substrate }
+
+  for at, layer in @layers {
+    if not @has_material(layer.material) { fail :unknown_layer_material(at) }
+    if not is_amount(layer.thickness_nm) { fail :bad_thickness(at) }
+  }
+}
+
+pub fn Design.index_of(self, material: Int, wavelength_nm: F64) -> F64 fails Problem {
+  @materials[material].index.index_at(wavelength_nm)
+    else fail :missing_index(MissingIndex { material, wavelength_nm })
+}

@@ -1,0 +1,25 @@
+import ./samples { fluoride, layer, on_glass }
+
+test "bare glass and a layer of no thickness are designs" {
+  on_glass([]).validate()
+  on_glass([layer(fluoride, 0.0)]).validate()
+}
+
+test "a material has to be one of the design's" {
+  unknown = each(-1, 4, Int.max_value())
+  bare = on_glass([])
+  expect Design { ..bare, incident_medium: unknown }.validate() fails :unknown_incident_medium
+  expect Design { ..bare, substrate: unknown }.validate() fails :unknown_substrate
+
+  coated = on_glass([layer(fluoride, 1.0), layer(unknown, 1.0)])
+  expect coated.validate() fails :unknown_layer_material(1)
+}
+
+test "a number that makes no sense is refused, with its position" {
+  bad = each(-1.0, F64.nan(), F64.infinity())
+  expect on_glass([layer(fluoride, 1.0), layer(fluoride, bad)]).validate() fails :bad_thickness(1)
+
+  var design = on_glass([])
+  design.materials[2].index = :constant(bad)
+  expect design.validate() fails :bad_index(2)
+}

@@ -1,0 +1,32 @@
+pub data MissingIndex { material: Int, wavelength_nm: F64 }
+pub data Imprecision { wavelength_nm: F64, angle_deg: F64 }
+
+// Why a call was refused. Materials and layers are given by their positions, counted from 0.
+pub type Problem =
+  | bad_index(Int)
+  | unknown_incident_medium
+  | unknown_substrate
+  | unknown_layer_material(Int)
+  | bad_thickness(Int)
+  | bad_wavelength(F64)
+  | bad_angle(F64)
+  | missing_index(MissingIndex)
+  | imprecise(Imprecision)
+
+pub Problem is Shown {
+  fn text(self) -> Text {
+    match self {
+      :bad_index(material) =>
+        "materials[{material}] needs a positive, finite index, or some at rising wavelengths"
+      :unknown_incident_medium => "the incident medium isn't one of the materials"
+      :unknown_substrate => "the substrate isn't one of the materials"
+      :unknown_layer_material(layer) => "layers[{layer}] isn't made of one of the materials"
+      :bad_thickness(layer) => "layers[{layer}] needs a finite thickness that isn't negative"
+      :bad_wavelength(nm) => "a wavelength of {nm} nm isn't positive and finite"
+      :bad_angle(degrees) => "an angle of {degrees} degrees isn't at least 0 and under 90"
+      :missing_index(at) => "materials[{at.material}] has no index at {at.wavelength_nm} nm"
+      :imprecise(at) =>
+        "rounding spoils the result at {at.wavelength_nm} nm and {at.angle_deg} degrees"
+    }
+  }
+}
