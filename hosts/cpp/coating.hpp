@@ -1,0 +1,64 @@
+// A thin C++20 layer over the generated coating.h, whose structs it uses as they are. Results free
+// themselves, and a refusal is an exception.
+#pragma once
+
+#include <concepts>
+#include <memory>
+#include <span>
+#include <stdexcept>
+#include <string>
+#include <vector>
+
+#include "coating.h"
+
+namespace coating {
+
+// Lends a vector to the library as one of its lists. Nothing is copied, so the vector has to keep
+// its place and size until the last call that uses the list.
+template <class T> class lend {
+ public:
+  explicit lend(const std::vector<T>& items) : items_(items) {}
+  explicit lend(const std::vector<T>&&) = delete;
+
+  // A capacity of 0 tells the library that the memory is the caller's, and it never writes there.
+  template <class List>
+    requires std::same_as<decltype(List::data), T*>
+  operator List() const {
+    return {.data = const_cast<T*>(items_.data()), .size = items_.size(), .capacity = 0};
+  }
+
+ private:
+  std::span<const T> items_;
+};
+
+// Lets you loop over one of the library's lists.
+template <class List> auto items(const List& list) {
+  return std::span<const std::remove_pointer_t<decltype(list.data)>>(list.data, list.size);
+}
+
+struct Drop {
+  void operator()(coating_Text* text) const { coating_drop_Text(text); delete text; }
+  void operator()(coating_PointList* list) const { coating_drop_PointList(list); delete list; }
+};
+
+// Owns a result. The lists inside it last only as long as this does.
+template <class T> using Owned = std::unique_ptr<T, Drop>;
+
+inline std::string describe(const coating_Problem& problem) {
+  Owned<coating_Text> text(new auto(coating_describe(&problem)));
+  return {text->data, text->size};
+}
+
+// coating.h hides its types from the dynamic linker, and a class that holds one has to match.
+struct [[gnu::visibility("hidden")]] Refused : std::runtime_error {
+  explicit Refused(const coating_Problem& why) : runtime_error(describe(why)), problem(why) {}
+  coating_Problem problem;
+};
+
+inline Owned<coating_PointList> spectrum(const coating_Design& design, const coating_Light& light) {
+  auto result = coating_spectrum(&design, &light);
+  if (result.kind != coating_PointListOrProblem_ok) throw Refused(result.failed);
+  return Owned<coating_PointList>(new auto(result.ok));
+}
+
+}  // namespace coating

@@ -1,0 +1,51 @@
+// A slow second opinion for the tests. It sums each film's echoes from Fresnel's coefficients
+// (Rouard's method) in complex long doubles, so it has no formula in common with the library.
+#pragma once
+
+#include <complex>
+#include <numbers>
+
+#include "coating.hpp"
+
+namespace reference {
+
+using Real = long double;
+using Complex = std::complex<Real>;
+
+// Every material has to have a constant index.
+inline double reflectance(const coating_Design& design, coating_Ray ray) {
+  if (ray.polarization == coating_Polarization_unpolarized) {
+    coating_Ray s = ray, p = ray;
+    s.polarization = coating_Polarization_s;
+    p.polarization = coating_Polarization_p;
+    return (reflectance(design, s) + reflectance(design, p)) / 2;
+  }
+
+  const Real pi = std::numbers::pi_v<Real>;
+  auto index = [&](int64_t at) -> Real { return design.materials.data[at].index.constant; };
+  const Real snell = index(design.incident_medium) * std::sin(ray.angle_deg * pi / 180);
+  auto cosine = [&](Real n) { return std::sqrt(Complex(1 - snell * snell / (n * n))); };
+
+  Real behind = index(design.substrate);
+  Complex echo = 0;
+  auto step_out_to = [&](Real n) {
+    const bool is_s = ray.polarization == coating_Polarization_s;
+    const Complex near = (is_s ? n : behind) * cosine(n);
+    const Complex far = (is_s ? behind : n) * cosine(behind);
+    const Complex fresnel = (near - far) / (near + far);
+    echo = (fresnel + echo) / (Real(1) + fresnel * echo);
+    behind = n;
+  };
+
+  for (size_t at = design.layers.size; at-- > 0;) {
+    const coating_Layer& layer = design.layers.data[at];
+    const Real n = index(layer.material);
+    step_out_to(n);
+    echo *= std::exp(Complex(0, 4 * pi * n * layer.thickness_nm / ray.wavelength_nm) * cosine(n));
+  }
+
+  step_out_to(index(design.incident_medium));
+  return double(std::norm(echo));
+}
+
+}  // namespace reference

@@ -1,0 +1,13 @@
+#!/bin/sh
+# Builds the library for C++, and runs the C++ tests. It starts in the project's folder.
+set -eu
+
+stet build --lib c coating.stet -o dist/c
+
+compile() {
+  c++ -std=c++20 -O1 -Wall -Wextra -Werror -iquote dist/c "hosts/cpp/$1.cpp" dist/c/libcoating.a \
+    -pthread -o "dist/$1"
+}
+
+compile tests
+dist/tests
