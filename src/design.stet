@@ -3,13 +3,31 @@
 import ./dispersion { Dispersion }
 import ./problem { MissingIndex, Problem }
 
-pub data Material { index: Dispersion }
+// A layer may be too thin or too thick by `nm`, plus `fraction` of its designed thickness.
+pub data ThicknessError { nm: F64 = 0.0, fraction: F64 = 0.0 }
+
+pub fn ThicknessError.nm_at(self, thickness_nm: F64) -> F64 { @nm + @fraction * thickness_nm }
+
+fn ThicknessError.is_valid(self) -> Bool { is_amount(@nm) and is_amount(@fraction) }
+
+// An error that's larger than its layer would call for a negative thickness.
+fn ThicknessError.fits(self, layer: Layer) -> Bool {
+  @nm_at(layer.thickness_nm) <= layer.thickness_nm
+}
+
+pub data Material {
+  index: Dispersion,
+  // Moves all of this material's layers the same way at once, as a miscalibrated monitor does.
+  shared_error: ThicknessError = ThicknessError {},
+}
 
 pub data Layer {
   // A position in the design's materials.
   material: Int,
   // The physical thickness, and not the optical one.
   thickness_nm: F64,
+  // Moves this layer alone.
+  error: ThicknessError = ThicknessError {},
 }
 
 pub data Design {
@@ -30,6 +48,7 @@ fn Design.has_material(self, material: Int) -> Bool { 0 <= material < @materials
 pub fn Design.validate(self) fails Problem {
   for at, material in @materials {
     if not material.index.is_valid() { fail :bad_index(at) }
+    if not material.shared_error.is_valid() { fail :bad_shared_error(at) }
   }
 
   if not @has_material(@incident_medium) { fail :unknown_incident_medium }
@@ -38,6 +57,10 @@ pub fn Design.validate(self) fails Problem {
   for at, layer in @layers {
     if not @has_material(layer.material) { fail :unknown_layer_material(at) }
     if not is_amount(layer.thickness_nm) { fail :bad_thickness(at) }
+    if not layer.error.is_valid() { fail :bad_layer_error(at) }
+    if not (layer.error.fits(layer) and @materials[layer.material].shared_error.fits(layer)) {
+      fail :error_exceeds_thickness(at)
+    }
   }
 }
 

@@ -23,3 +23,30 @@ test "a number that makes no sense is refused, with its position" {
   design.materials[2].index = :constant(bad)
   expect design.validate() fails :bad_index(2)
 }
+
+test "an error that makes no sense is refused" {
+  bad = each(-0.01, F64.nan(), F64.infinity())
+  error = each(ThicknessError { nm: bad }, ThicknessError { fraction: bad })
+
+  var design = on_glass([layer(fluoride, 100.0)])
+  design.layers[0].error = error
+  expect design.validate() fails :bad_layer_error(0)
+
+  design.materials[fluoride].shared_error = error
+  expect design.validate() fails :bad_shared_error(2)
+}
+
+test "an error may take a whole layer away, but no more" {
+  var design = on_glass([layer(fluoride, 100.0), layer(fluoride, 8.0)])
+  design.layers[1].error = ThicknessError { nm: 4.0, fraction: 0.5 }
+  design.materials[fluoride].shared_error = ThicknessError { nm: 8.0 }
+  design.validate()
+
+  if each(true, false) {
+    design.layers[1].error.nm += 0.01
+  } else {
+    design.materials[fluoride].shared_error.nm += 0.01
+  }
+
+  expect design.validate() fails :error_exceeds_thickness(1)
+}

@@ -4,10 +4,13 @@ pub data Imprecision { wavelength_nm: F64, angle_deg: F64 }
 // Why a call was refused. Materials and layers are given by their positions, counted from 0.
 pub type Problem =
   | bad_index(Int)
+  | bad_shared_error(Int)
   | unknown_incident_medium
   | unknown_substrate
   | unknown_layer_material(Int)
   | bad_thickness(Int)
+  | bad_layer_error(Int)
+  | error_exceeds_thickness(Int)
   | bad_wavelength(F64)
   | bad_angle(F64)
   | missing_index(MissingIndex)
@@ -18,10 +21,15 @@ pub Problem is Shown {
     match self {
       :bad_index(material) =>
         "materials[{material}] needs a positive, finite index, or some at rising wavelengths"
+      :bad_shared_error(material) =>
+        "materials[{material}] needs a finite shared error that isn't negative"
       :unknown_incident_medium => "the incident medium isn't one of the materials"
       :unknown_substrate => "the substrate isn't one of the materials"
       :unknown_layer_material(layer) => "layers[{layer}] isn't made of one of the materials"
       :bad_thickness(layer) => "layers[{layer}] needs a finite thickness that isn't negative"
+      :bad_layer_error(layer) => "layers[{layer}] needs a finite error that isn't negative"
+      :error_exceeds_thickness(layer) =>
+        "layers[{layer}] is thinner than its own error or its material's shared one"
       :bad_wavelength(nm) => "a wavelength of {nm} nm isn't positive and finite"
       :bad_angle(degrees) => "an angle of {degrees} degrees isn't at least 0 and under 90"
       :missing_index(at) => "materials[{at.material}] has no index at {at.wavelength_nm} nm"

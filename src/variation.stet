@@ -1,0 +1,42 @@
+// The thickness variations that a design is tested with.
+
+import ./design { Design }
+
+// One process error: a layer's own, or the one that a material's layers share.
+pub type Source = layer(Int) | material(Int)
+
+// The design as it's meant to be, or with one error at an end of its range.
+pub type Variation = as_designed | thinner(Source) | thicker(Source)
+
+// Returns each layer, and then each material that a layer is made of.
+pub fn sources(design: Design) -> List<Source> {
+  var found = List.filled_by(design.layers.size, at => Source.layer(at))
+  for material in 0..design.materials.size {
+    if design.layers.any(layer => layer.material == material) { found.push(:material(material)) }
+  }
+
+  found
+}
+
+// Returns how far this error can move one layer.
+fn Source.error_nm(self, design: Design, at: Int) -> F64 {
+  layer = design.layers[at]
+  if self == :layer(at) {
+    layer.error.nm_at(layer.thickness_nm)
+  } else if self == :material(layer.material) {
+    design.materials[layer.material].shared_error.nm_at(layer.thickness_nm)
+  } else {
+    0.0
+  }
+}
+
+pub fn Variation.thicknesses_nm(self, design: Design) -> List<F64> {
+  List.filled_by(design.layers.size, at => {
+    designed = design.layers[at].thickness_nm
+    match self {
+      :as_designed => designed
+      :thinner(source) => designed - source.error_nm(design, at)
+      :thicker(source) => designed + source.error_nm(design, at)
+    }
+  })
+}
