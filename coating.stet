@@ -4,6 +4,9 @@
 import ./src/design { Design }
 import ./src/light { Light, Ray }
 import ./src/problem { Problem }
+import ./src/requirement { Requirement }
+import ./src/variation { Variation }
+import ./src/verdict { Verdict, judge }
 
 // The fractions of one ray's power that are reflected, and that enter the substrate.
 pub data Point { ray: Ray, reflectance: F64, transmittance: F64 }
@@ -12,9 +15,27 @@ pub data Point { ray: Ray, reflectance: F64, transmittance: F64 }
 export fn spectrum(design: Design, light: Light) -> List<Point> fails Problem {
   design.validate()
   light.rays().map(ray => {
-    split = ray.split(design)
+    split = ray.split(design, Variation.as_designed.thicknesses_nm(design))
     Point { ray, reflectance: split.reflectance, transmittance: split.transmittance }
   })
+}
+
+pub data Report {
+  // Whether every verdict is enough_margin.
+  has_enough_margin: Bool,
+  // One for each requirement, in the same order.
+  verdicts: List<Verdict>,
+}
+
+// Judges the design against each requirement, as designed and then with one error at a time: each
+// layer's own and each material's shared one, both thinner and thicker.
+export fn assess(design: Design, requirements: [Requirement]) -> Report fails Problem {
+  design.validate()
+  if requirements.is_empty() { fail :no_requirements }
+  for at, requirement in requirements { requirement.validate(at) }
+
+  verdicts = requirements.map(requirement => judge(design, requirement))
+  Report { has_enough_margin: verdicts.all(verdict => verdict.status == :enough_margin), verdicts }
 }
 
 // Says what's wrong in words, for a person to read.

@@ -65,3 +65,29 @@ test "a result that rounding has spoiled is refused" {
 }
 
 expect describe(:bad_angle(90.0)) == "an angle of 90 degrees isn't at least 0 and under 90"
+
+test "each requirement gets its own verdict, and any one of them can sink the design" {
+  loose = Requirement { light: head_on([500.0]), max_reflectance: 0.05 }
+  tight = Requirement { light: head_on([600.0]), max_reflectance: 0.03 }
+  expect assess(on_glass([]), [loose, loose]).has_enough_margin
+
+  report = assess(on_glass([]), [loose, tight, loose])
+  expect not report.has_enough_margin
+  expect report.verdicts.map(verdict => (verdict.status, verdict.worst.ray.wavelength_nm))
+    == [(:enough_margin, 500.0), (:fails_as_designed, 600.0), (:enough_margin, 500.0)]
+}
+
+test "nothing passes for lack of anything to test" {
+  expect assess(on_glass([]), []) fails :no_requirements
+
+  good = Requirement { light: head_on([500.0]), max_reflectance: 0.05 }
+  light = each(head_on([]), Light { ..good.light, angles_deg: [] })
+  expect assess(on_glass([]), [good, Requirement { ..good, light }]) fails :no_samples(1)
+}
+
+test "limits that are percentages, reversed, absent or not numbers are refused" {
+  (min_reflectance, max_reflectance) =
+    each((0.0, 1.5), (0.6, 0.4), (-0.1, 0.5), (0.0, 1.0), (F64.nan(), 0.5), (0.5, F64.nan()))
+  requirement = Requirement { light: head_on([500.0]), min_reflectance, max_reflectance }
+  expect assess(on_glass([]), [requirement]) fails :bad_limits(0)
+}

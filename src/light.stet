@@ -47,12 +47,12 @@ pub fn Light.rays(self) -> List<Ray> fails Problem {
   rays
 }
 
-pub fn Ray.split(self, design: Design) -> Split fails Problem {
+pub fn Ray.split(self, design: Design, thicknesses_nm: [F64]) -> Split fails Problem {
   incident = design.index_of(design.incident_medium, @wavelength_nm)
   substrate = design.index_of(design.substrate, @wavelength_nm)
-  films = design.layers.map(layer => Film {
-    index: design.index_of(layer.material, @wavelength_nm),
-    thickness_nm: layer.thickness_nm,
+  films = List.filled_by(design.layers.size, at => Film {
+    index: design.index_of(design.layers[at].material, @wavelength_nm),
+    thickness_nm: thicknesses_nm[at],
   })
 
   split = mean(@polarization.planes().map(plane => {

@@ -1,7 +1,7 @@
 pub data MissingIndex { material: Int, wavelength_nm: F64 }
 pub data Imprecision { wavelength_nm: F64, angle_deg: F64 }
 
-// Why a call was refused. Materials and layers are given by their positions, counted from 0.
+// Why a call was refused. Materials, layers and requirements are given by their positions, from 0.
 pub type Problem =
   | bad_index(Int)
   | bad_shared_error(Int)
@@ -11,6 +11,9 @@ pub type Problem =
   | bad_thickness(Int)
   | bad_layer_error(Int)
   | error_exceeds_thickness(Int)
+  | no_requirements
+  | bad_limits(Int)
+  | no_samples(Int)
   | bad_wavelength(F64)
   | bad_angle(F64)
   | missing_index(MissingIndex)
@@ -30,6 +33,10 @@ pub Problem is Shown {
       :bad_layer_error(layer) => "layers[{layer}] needs a finite error that isn't negative"
       :error_exceeds_thickness(layer) =>
         "layers[{layer}] is thinner than its own error or its material's shared one"
+      :no_requirements => "there are no requirements"
+      :bad_limits(at) =>
+        "requirements[{at}] needs 0 <= min <= max <= 1, with min over 0 or max under 1"
+      :no_samples(at) => "requirements[{at}] needs a wavelength and an angle"
       :bad_wavelength(nm) => "a wavelength of {nm} nm isn't positive and finite"
       :bad_angle(degrees) => "an angle of {degrees} degrees isn't at least 0 and under 90"
       :missing_index(at) => "materials[{at.material}] has no index at {at.wavelength_nm} nm"

@@ -1,0 +1,83 @@
+import ./light { Light }
+import ./samples { fluoride, head_on, layer, on_glass }
+
+fn at_most(max_reflectance: F64) -> Requirement {
+  Requirement { light: head_on([552.0]), max_reflectance }
+}
+
+// At 552 nm, 100 nm of fluoride reflects 1.41%. It's 1.48% at 10 nm more or less, and 1.66% at 20.
+fn single_layer(thickness_nm: F64, error_nm: F64) -> Design {
+  var design = on_glass([layer(fluoride, thickness_nm)])
+  design.layers[0].error.nm = error_nm
+  design
+}
+
+test "the status follows the limit" {
+  design = single_layer(100.0, 10.0)
+  expect judge(design, at_most(0.014)).status == :fails_as_designed
+  expect judge(design, at_most(0.0145)).status == :too_little_margin
+  expect judge(design, at_most(0.015)).status == :enough_margin
+}
+
+test "failing in just one direction is too little margin" {
+  thin = judge(single_layer(90.0, 10.0), at_most(0.016))
+  expect (thin.status, thin.worst.variation) == (:too_little_margin, :thinner(:layer(0)))
+
+  thick = judge(single_layer(110.0, 10.0), at_most(0.016))
+  expect (thick.status, thick.worst.variation) == (:too_little_margin, :thicker(:layer(0)))
+}
+
+test "a shared error can fail a design that survives the same error in each layer" {
+  var design = on_glass([layer(fluoride, 51.0), layer(fluoride, 51.0)])
+  for edit half in design.layers { half.error.nm = 10.0 }
+  expect judge(design, at_most(0.016)).status == :enough_margin
+
+  design.materials[fluoride].shared_error.nm = 10.0
+  verdict = judge(design, at_most(0.016))
+  expect verdict.status == :too_little_margin
+  expect verdict.worst.variation == :thicker(:material(fluoride))
+}
+
+test "the worst wavelength and angle are found wherever they're listed" {
+  light = Light { ..head_on([550.0, 900.0, 500.0]), angles_deg: [0.0, 60.0, 20.0] }
+  ray = judge(single_layer(100.0, 1.0), Requirement { light, max_reflectance: 0.5 }).worst.ray
+  expect (ray.wavelength_nm, ray.angle_deg) == (900.0, 60.0)
+}
+
+test "an error can move the worst wavelength to the other end of the band" {
+  band = Requirement { light: head_on([470.0, 550.0, 680.0]), max_reflectance: 0.03 }
+  verdict = judge(single_layer(100.0, 10.0), band)
+  expect verdict.as_designed.ray.wavelength_nm == 680.0
+  expect verdict.worst.ray.wavelength_nm == 470.0
+}
+
+test "a tie names the first sample" {
+  band = Requirement { light: head_on([600.0, 500.0]), max_reflectance: 0.05 }
+  expect judge(on_glass([]), band).worst.ray.wavelength_nm == 600.0
+  expect judge(single_layer(100.0, 0.0), band).worst.variation == :as_designed
+}
+
+fn bare_margin(min_reflectance: F64, max_reflectance: F64) -> F64 {
+  judge(on_glass([]), Requirement { ..at_most(max_reflectance), min_reflectance }).worst.margin
+}
+
+test "the margin is to the nearer limit, and 0 and 1 aren't limits" {
+  expect bare_margin(0.03, 0.5).is_near(0.01, 1e-15)
+  expect bare_margin(0.01, 0.06).is_near(0.02, 1e-15)
+  expect bare_margin(0.0, 0.5).is_near(0.46, 1e-15)
+  expect bare_margin(0.1, 1.0).is_near(-0.06, 1e-15)
+
+  grazing = Requirement {
+    light: Light { ..head_on([550.0]), angles_deg: [89.0] },
+    min_reflectance: 0.5,
+  }
+
+  expect judge(on_glass([]), grazing).worst.margin > 0.4
+}
+
+test "a design that's on its limit meets it, but hasn't enough margin" {
+  exact = judge(on_glass([]), at_most(0.5)).worst.reflectance
+  expect judge(on_glass([]), at_most(exact.nextafter(0.0))).status == :fails_as_designed
+  expect judge(on_glass([]), at_most(exact + each(0.0, 0.9e-9))).status == :too_little_margin
+  expect judge(on_glass([]), at_most(exact + 1.1e-9)).status == :enough_margin
+}
