@@ -5,6 +5,7 @@ import ./src/design { Design }
 import ./src/light { Light, Ray }
 import ./src/problem { Problem }
 import ./src/requirement { Requirement }
+import ./src/sensitivity { Risk, rank_overall }
 import ./src/variation { Variation }
 import ./src/verdict { Verdict, judge }
 
@@ -25,6 +26,9 @@ pub data Report {
   has_enough_margin: Bool,
   // One for each requirement, in the same order.
   verdicts: List<Verdict>,
+  // Each error once, with the requirement of whose margin it uses the largest share. The largest
+  // share is first.
+  ranking: List<Risk>,
 }
 
 // Judges the design against each requirement, as designed and then with one error at a time: each
@@ -35,7 +39,17 @@ export fn assess(design: Design, requirements: [Requirement]) -> Report fails Pr
   for at, requirement in requirements { requirement.validate(at) }
 
   verdicts = requirements.map(requirement => judge(design, requirement))
-  Report { has_enough_margin: verdicts.all(verdict => verdict.status == :enough_margin), verdicts }
+  has_enough_margin = verdicts.all(verdict => verdict.status == :enough_margin)
+  Report { has_enough_margin, ranking: rank_overall(risks_in(verdicts)), verdicts }
+}
+
+fn risks_in(verdicts: [Verdict]) -> List<Risk> {
+  var risks = List<Risk>()
+  for requirement, verdict in verdicts {
+    for sensitivity in verdict.sensitivities { risks.push(Risk { requirement, sensitivity }) }
+  }
+
+  risks
 }
 
 // Says what's wrong in words, for a person to read.

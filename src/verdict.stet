@@ -4,6 +4,7 @@ import ./design { Design }
 import ./light { tolerance }
 import ./problem { Problem }
 import ./requirement { Requirement, Sample }
+import ./sensitivity { Sensitivity, rank }
 import ./variation { Variation, sources }
 
 pub type Status =
@@ -20,6 +21,8 @@ pub data Verdict {
   as_designed: Sample,
   // The sample with the least margin, of the design and all of its tested variations.
   worst: Sample,
+  // One for each layer and each material that a layer is made of, by most margin used.
+  sensitivities: List<Sensitivity>,
 }
 
 fn status_of(designed_margin: F64, worst_margin: F64) -> Status {
@@ -42,5 +45,10 @@ pub fn judge(design: Design, requirement: Requirement) -> Verdict fails Problem 
     if sample.margin < worst.margin { worst = sample }
   }
 
-  Verdict { status: status_of(as_designed.margin, worst.margin), as_designed, worst }
+  (thinner, thicker) = (samples[1..1 + errors.size], samples[1 + errors.size..])
+  sensitivities = rank(List.filled_by(errors.size, at => {
+    Sensitivity(errors[at], as_designed.margin, thinner[at], thicker[at])
+  }))
+
+  Verdict { status: status_of(as_designed.margin, worst.margin), as_designed, worst, sensitivities }
 }

@@ -1,5 +1,5 @@
 import ./light { Light }
-import ./samples { fluoride, head_on, layer, on_glass }
+import ./samples { fluoride, glass, head_on, layer, on_glass }
 
 fn at_most(max_reflectance: F64) -> Requirement {
   Requirement { light: head_on([552.0]), max_reflectance }
@@ -80,4 +80,18 @@ test "a design that's on its limit meets it, but hasn't enough margin" {
   expect judge(on_glass([]), at_most(exact.nextafter(0.0))).status == :fails_as_designed
   expect judge(on_glass([]), at_most(exact + each(0.0, 0.9e-9))).status == :too_little_margin
   expect judge(on_glass([]), at_most(exact + 1.1e-9)).status == :enough_margin
+}
+
+test "errors are ranked by their effect, and not their size" {
+  // Glass on glass is invisible, however wrong its thickness is.
+  var design = on_glass([layer(fluoride, 100.0), layer(glass, 100.0)])
+  design.layers[0].error.nm = 10.0
+  design.layers[1].error.nm = 50.0
+  design.materials[fluoride].shared_error.fraction = 0.2
+
+  ranked = judge(design, at_most(0.016)).sensitivities
+  expect ranked.size == 4
+  expect ranked[0].source == :material(fluoride) and ranked[0].share_of_margin.is_near(1.34, 0.01)
+  expect ranked[1].source == :layer(0) and ranked[1].share_of_margin.is_near(0.34, 0.01)
+  expect ranked[2].margin_used.is_near(0.0, 1e-15)
 }

@@ -1,0 +1,55 @@
+// Measures how much of the margin each error uses, and ranks the errors.
+
+import ./requirement { Sample }
+import ./variation { Source }
+
+// What one error does to one requirement.
+pub data Sensitivity {
+  source: Source,
+  // The worst sample at each end of the error's range.
+  thinner: Sample,
+  thicker: Sample,
+  // The design's margin less the smaller of those two. It's negative if both ends help.
+  margin_used: F64,
+  // That as a fraction of the design's margin, so over 1 is a failure. It's 0 if the error does no
+  // harm, and otherwise infinite if the design had no margin to use.
+  share_of_margin: F64,
+}
+
+pub fn Sensitivity.new(
+  source: Source,
+  margin: F64,
+  thinner: Sample,
+  thicker: Sample,
+) -> Sensitivity {
+  margin_used = margin - min(thinner.margin, thicker.margin)
+  Sensitivity { source, thinner, thicker, margin_used, share_of_margin: share(margin_used, margin) }
+}
+
+fn share(used: F64, margin: F64) -> F64 {
+  if used <= 0.0 { 0.0 } else if margin <= 0.0 { F64.infinity() } else { used / margin }
+}
+
+// Ranks one requirement's errors, with the one that uses the most margin first.
+pub fn rank(sensitivities: [Sensitivity]) -> List<Sensitivity> {
+  sensitivities.sorted_by(sensitivity => -sensitivity.margin_used)
+}
+
+// An error's effect on the requirement at this position.
+pub data Risk { requirement: Int, sensitivity: Sensitivity }
+
+// Keeps each error's largest risk, and puts the largest of those first. It compares shares, since a
+// loss that's nothing to a beam splitter can ruin an antireflection band.
+pub fn rank_overall(risks: [Risk]) -> List<Risk> {
+  sorted =
+    risks.sorted_by(risk => (-risk.sensitivity.share_of_margin, -risk.sensitivity.margin_used))
+
+  var ranking = List<Risk>(), seen = Set<Source>()
+  for risk in sorted {
+    if seen.has(risk.sensitivity.source) { continue }
+    seen.add(risk.sensitivity.source)
+    ranking.push(risk)
+  }
+
+  ranking
+}
