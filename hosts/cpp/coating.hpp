@@ -39,6 +39,7 @@ template <class List> auto items(const List& list) {
 struct Drop {
   void operator()(coating_Text* text) const { coating_drop_Text(text); delete text; }
   void operator()(coating_PointList* list) const { coating_drop_PointList(list); delete list; }
+  void operator()(coating_Report* report) const { coating_drop_Report(report); delete report; }
 };
 
 // Owns a result. The lists inside it last only as long as this does.
@@ -59,6 +60,13 @@ inline Owned<coating_PointList> spectrum(const coating_Design& design, const coa
   auto result = coating_spectrum(&design, &light);
   if (result.kind != coating_PointListOrProblem_ok) throw Refused(result.failed);
   return Owned<coating_PointList>(new auto(result.ok));
+}
+
+inline Owned<coating_Report> assess(const coating_Design& design,
+                                    std::span<const coating_Requirement> requirements) {
+  auto result = coating_assess(&design, {requirements.data(), requirements.size()});
+  if (result.kind != coating_ReportOrProblem_ok) throw Refused(result.failed);
+  return Owned<coating_Report>(new auto(result.ok));
 }
 
 }  // namespace coating

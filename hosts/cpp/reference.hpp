@@ -2,6 +2,7 @@
 // (Rouard's method) in complex long doubles, so it has no formula in common with the library.
 #pragma once
 
+#include <algorithm>
 #include <complex>
 #include <numbers>
 
@@ -46,6 +47,43 @@ inline double reflectance(const coating_Design& design, coating_Ray ray) {
 
   step_out_to(index(design.incident_medium));
   return double(std::norm(echo));
+}
+
+// Returns the layers with one error applied. The sign is -1 for thinner and 1 for thicker.
+inline std::vector<coating_Layer> varied(const coating_Design& design, coating_Source source,
+                                         int sign) {
+  std::vector<coating_Layer> layers(design.layers.data, design.layers.data + design.layers.size);
+  auto apply = [&](coating_Layer& layer, coating_ThicknessError error) {
+    layer.thickness_nm = layer.thickness_nm * (1 + sign * error.fraction) + sign * error.nm;
+  };
+
+  if (source.kind == coating_Source_layer) {
+    apply(layers.at(source.layer), layers.at(source.layer).error);
+  } else {
+    for (auto& layer : layers) {
+      if (layer.material != source.material) continue;
+      apply(layer, design.materials.data[source.material].shared_error);
+    }
+  }
+
+  return layers;
+}
+
+inline double margin(const coating_Requirement& requirement, double reflectance) {
+  const double low = requirement.min_reflectance, high = requirement.max_reflectance;
+  return std::min(low > 0 ? reflectance - low : INFINITY, high < 1 ? high - reflectance : INFINITY);
+}
+
+inline double least_margin(const coating_Design& design, const coating_Requirement& requirement) {
+  double least = INFINITY;
+  for (double wavelength : coating::items(requirement.light.wavelengths_nm)) {
+    for (double angle : coating::items(requirement.light.angles_deg)) {
+      const coating_Ray ray = {wavelength, angle, requirement.light.polarization};
+      least = std::min(least, margin(requirement, reflectance(design, ray)));
+    }
+  }
+
+  return least;
 }
 
 }  // namespace reference

@@ -1,7 +1,10 @@
 // Tests the built library as a C++ program sees it.
 #include <cstdio>
 #include <cstdlib>
+#include <map>
 #include <random>
+#include <set>
+#include <thread>
 
 #include "coating.hpp"
 #include "reference.hpp"
@@ -34,11 +37,15 @@ struct Job {
     std::mt19937 random(seed);
     auto between = [&](double low, double high) { return low + (high - low) * random() / 0x1p32; };
 
-    for (auto& material : materials) material.index.constant = between(1.0, 2.6);
+    for (auto& material : materials) {
+      material.index.constant = between(1.0, 2.6);
+      material.shared_error = {.nm = between(0, 2), .fraction = between(0, 0.03)};
+    }
 
     for (auto& layer : layers) {
       layer.material = random() % materials.size();
       layer.thickness_nm = between(10, 300);
+      layer.error = {.nm = between(0, 4), .fraction = between(0, 0.05)};
     }
 
     for (auto& wavelength : wavelengths) wavelength = between(350, 1600);
@@ -72,6 +79,116 @@ void spectra_match_the_reference() {
   }
 }
 
+using SourceKey = std::pair<int, int64_t>;
+
+SourceKey key_of(coating_Source source) {
+  return {source.kind, source.kind == coating_Source_layer ? source.layer : source.material};
+}
+
+// Returns the design's least margin by the reference, which the sample has to have found.
+double check_is_worst(const coating_Sample& sample, const coating_Design& design,
+                      const coating_Requirement& requirement) {
+  const double least = reference::least_margin(design, requirement);
+  CHECK(is_near(sample.reflectance, reference::reflectance(design, sample.ray)));
+  CHECK(sample.margin == reference::margin(requirement, sample.reflectance));
+  CHECK(is_near(sample.margin, least));
+  return least;
+}
+
+// Returns the least margin that the error leaves, by the reference.
+double check_both_ends(const coating_Sensitivity& sensitivity, coating_Design design,
+                       const coating_Requirement& requirement) {
+  const auto thinner = reference::varied(design, sensitivity.source, -1);
+  const auto thicker = reference::varied(design, sensitivity.source, 1);
+  design.layers = lend(thinner);
+  const double left_if_thinner = check_is_worst(sensitivity.thinner, design, requirement);
+  design.layers = lend(thicker);
+  return std::min(left_if_thinner, check_is_worst(sensitivity.thicker, design, requirement));
+}
+
+// Returns each error's share of the margin.
+std::map<SourceKey, double> check_verdict(const coating_Verdict& verdict, const Job& job,
+                                          const coating_Requirement& requirement) {
+  const double designed = check_is_worst(verdict.as_designed, job.design(), requirement);
+  double least = designed, previous_use = INFINITY;
+  std::map<SourceKey, double> shares;
+
+  for (const auto& sensitivity : items(verdict.sensitivities)) {
+    const double left = check_both_ends(sensitivity, job.design(), requirement);
+    CHECK(is_near(sensitivity.margin_used, designed - left));
+    CHECK(sensitivity.margin_used <= previous_use);
+    CHECK(designed < 0 || (sensitivity.share_of_margin > 1) == (left < 0));
+    CHECK(shares.emplace(key_of(sensitivity.source), sensitivity.share_of_margin).second);
+    previous_use = sensitivity.margin_used;
+    least = std::min(least, left);
+  }
+
+  for (size_t at = 0; at < job.layers.size(); at++) {
+    CHECK(shares.contains({coating_Source_layer, at}));
+    CHECK(shares.contains({coating_Source_material, job.layers[at].material}));
+  }
+
+  CHECK(is_near(verdict.worst.margin, least));
+  CHECK((verdict.status == coating_Status_fails_as_designed) == (designed < 0));
+  CHECK((verdict.status == coating_Status_enough_margin) == (least >= 1e-9));
+  return shares;
+}
+
+// Returns the statuses that came up.
+std::set<coating_Status> check_report(const Job& job) {
+  // The first two limits are just clear of the design, where the errors decide the verdict.
+  const coating_Requirement darkest = {job.light(), 0, 0}, brightest = {job.light(), 1, 1};
+  const double most = -reference::least_margin(job.design(), darkest);
+  const double least = 1 + reference::least_margin(job.design(), brightest);
+  const std::vector<coating_Requirement> requirements = {
+      {job.light(), 0, std::min(most + 0.01, 0.999)},
+      {job.light(), least * 0.8, 1},
+      {job.light(), 0.02, 0.6},
+  };
+
+  const auto report = coating::assess(job.design(), requirements);
+  CHECK(report->verdicts.size == requirements.size());
+
+  std::set<coating_Status> statuses;
+  std::vector<std::map<SourceKey, double>> shares;
+  for (size_t at = 0; at < requirements.size(); at++) {
+    shares.push_back(check_verdict(report->verdicts.data[at], job, requirements[at]));
+    statuses.insert(report->verdicts.data[at].status);
+  }
+
+  const std::set<coating_Status> all_pass = {coating_Status_enough_margin};
+  CHECK(report->has_enough_margin == (statuses == all_pass));
+
+  std::set<SourceKey> ranked;
+  double previous_share = INFINITY;
+  for (const auto& risk : items(report->ranking)) {
+    const SourceKey key = key_of(risk.sensitivity.source);
+    const double share = risk.sensitivity.share_of_margin;
+    CHECK(ranked.insert(key).second);
+    CHECK(share == shares.at(risk.requirement).at(key) && share <= previous_share);
+    for (const auto& others : shares) CHECK(share >= others.at(key));
+    previous_share = share;
+  }
+
+  CHECK(ranked.size() == shares[0].size());
+  return statuses;
+}
+
+void reports_match_the_reference() {
+  std::set<coating_Status> statuses;
+  for (unsigned seed = 0; seed < 300; seed++) {
+    statuses.merge(check_report(Job(seed, seed % 13, 3, 2)));
+  }
+
+  CHECK(statuses.size() == 3);
+}
+
+void threads_can_share_a_design() {
+  const Job job(1, 10, 20, 3);
+  std::vector<std::jthread> threads;
+  for (int count = 0; count < 4; count++) threads.emplace_back([&] { check_report(job); });
+}
+
 void a_refusal_is_an_exception_that_says_why() {
   const std::vector<coating_IndexPoint> visible = {{400, 1.47}, {700, 1.45}};
   Job job(0, 0, 0, 1);
@@ -92,5 +209,7 @@ void a_refusal_is_an_exception_that_says_why() {
 
 int main() {
   spectra_match_the_reference();
+  reports_match_the_reference();
+  threads_can_share_a_design();
   a_refusal_is_an_exception_that_says_why();
 }
