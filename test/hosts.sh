@@ -1,5 +1,5 @@
 #!/bin/sh
-# Builds the library for C++, and runs the C++ tests. It starts in the project's folder.
+# Builds the library for C++, and runs the C++ tests and the sample caller.
 set -eu
 
 stet build --lib c coating.stet -o dist/c
@@ -11,3 +11,7 @@ compile() {
 
 compile tests
 dist/tests
+
+compile quote
+dist/quote >dist/quote.txt
+diff hosts/cpp/quote.expected dist/quote.txt
