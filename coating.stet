@@ -2,11 +2,11 @@
 // uses up most of the margin that a customer's limits allow.
 
 import ./src/design { Design }
-import ./src/light { Light, Ray }
+import ./src/light { Light, LitDesign, Ray }
+import ./src/optics { Change }
 import ./src/problem { Problem }
 import ./src/requirement { Requirement }
 import ./src/sensitivity { Risk, rank_overall }
-import ./src/variation { Variation }
 import ./src/verdict { Verdict, judge }
 
 // The fractions of one ray's power that are reflected, and that enter the substrate.
@@ -16,7 +16,7 @@ pub data Point { ray: Ray, reflectance: F64, transmittance: F64 }
 export fn spectrum(design: Design, light: Light) -> List<Point> fails Problem {
   design.validate()
   light.rays().map(ray => {
-    split = ray.split(design, Variation.as_designed.thicknesses_nm(design))
+    split = LitDesign(design, ray).split(Change {})
     Point { ray, reflectance: split.reflectance, transmittance: split.transmittance }
   })
 }

@@ -46,11 +46,12 @@ test "only the materials in use need an index at the wavelength" {
 
 // A filter that passes all the light at 400 nm, in a band that narrows with each pair of layers.
 // Whole quarter waves have diagonal products, which hardly round at all. So each is laid in two
-// halves, behind some more glass, which changes nothing for the light.
+// halves, with more glass on each side, which changes nothing for the light.
 fn cavity(pairs: Size) -> Design {
   (high, low) = (layer(titania, 50.0 / 2.5), layer(fluoride, 50.0 / 1.38))
   mirror = List.filled_by(4 * pairs, i => if i % 4 < 2 { high } else { low })
-  Design { ..on_glass([layer(glass, 30.0)] + mirror + mirror.reversed()), incident_medium: glass }
+  half = [layer(glass, 30.0)] + mirror
+  Design { ..on_glass(half + half.reversed()), incident_medium: glass }
 }
 
 test "a filter that's a thousandth of a nanometer wide is still calculated" {

@@ -2,7 +2,7 @@
 
 import ./design { Design }
 import ./dispersion { is_positive }
-import ./optics { Film, Plane, Split, Wave }
+import ./optics { Change, Film, Passage, Plane, Split, Wave }
 import ./problem { Imprecision, Problem }
 
 // Reflectance and transmittance always add up to 1 within this much.
@@ -47,29 +47,36 @@ pub fn Light.rays(self) -> List<Ray> fails Problem {
   rays
 }
 
-pub fn Ray.split(self, design: Design, thicknesses_nm: [F64]) -> Split fails Problem {
-  incident = design.index_of(design.incident_medium, @wavelength_nm)
-  substrate = design.index_of(design.substrate, @wavelength_nm)
-  films = List.filled_by(design.layers.size, at => Film {
-    index: design.index_of(design.layers[at].material, @wavelength_nm),
-    thickness_nm: thicknesses_nm[at],
+// A design with one ray shining on it, which has a passage for each of the ray's planes.
+pub type LitDesign { ray: Ray, passages: List<Passage> }
+
+pub fn LitDesign.new(design: Design, ray: Ray) -> LitDesign fails Problem {
+  incident = design.index_of(design.incident_medium, ray.wavelength_nm)
+  substrate = design.index_of(design.substrate, ray.wavelength_nm)
+  films = design.layers.map(layer => Film {
+    index: design.index_of(layer.material, ray.wavelength_nm),
+    thickness_nm: layer.thickness_nm,
   })
 
-  split = mean(@polarization.planes().map(plane => {
-    Wave(plane, @wavelength_nm, @angle_deg, incident, substrate).split(films)
-  }))
+  passages = ray.polarization.planes().map(plane => {
+    Passage(Wave(plane, ray.wavelength_nm, ray.angle_deg, incident, substrate), films)
+  })
 
-  // This also keeps every NaN out of the results.
-  if not (split.reflectance + split.transmittance).is_near(1.0, tolerance) {
-    fail :imprecise(Imprecision { wavelength_nm: @wavelength_nm, angle_deg: @angle_deg })
-  }
-
-  split
+  LitDesign { ray, passages }
 }
 
-fn mean(splits: [Split]) -> Split {
-  Split {
-    reflectance: splits.sum(split => split.reflectance) / F64(splits.size),
-    transmittance: splits.sum(split => split.transmittance) / F64(splits.size),
+pub fn LitDesign.split(self, change: Change) -> Split fails Problem {
+  var mean = Split { reflectance: 0.0, transmittance: 0.0 }
+  for passage in @passages {
+    split = passage.split(change)
+    mean.reflectance += split.reflectance / F64(@passages.size)
+    mean.transmittance += split.transmittance / F64(@passages.size)
   }
+
+  // This also keeps every NaN out of the results.
+  if not (mean.reflectance + mean.transmittance).is_near(1.0, tolerance) {
+    fail :imprecise(Imprecision { wavelength_nm: @ray.wavelength_nm, angle_deg: @ray.angle_deg })
+  }
+
+  mean
 }

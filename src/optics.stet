@@ -91,11 +91,43 @@ fn Wave.split_by(self, stack: Matrix) -> Split {
 
 fn power(re: F64, im: F64) -> F64 { re * re + im * im }
 
+// New thicknesses for a run of neighboring films. An empty one changes nothing.
+pub data Change { first: Size = 0, thicknesses_nm: List<F64> = [] }
+
+pub fn Change.end(self) -> Int { @first + @thicknesses_nm.size }
+
+// Returns the shortest run that has all the differences.
+pub fn Change.between(before: [F64], after: [F64]) -> Change {
+  require before.size == after.size
+
+  // The end moves first, so that every empty change starts at 0, and rounds the same way.
+  var first = 0, end = after.size
+  while first < end and before[end - 1] == after[end - 1] { end -= 1 }
+  while first < end and before[first] == after[first] { first += 1 }
+  Change { first, thicknesses_nm: after[first..end] }
+}
+
+// A wave's way through a stack. It keeps the product of the matrices on each side of every
+// interface, so that trying a change costs only as much as the films in it.
+pub type Passage { wave: Wave, films: List<Film>, in_front: List<Matrix>, behind: List<Matrix> }
+  where in_front.size == films.size + 1 and behind.size == films.size + 1
+
 // The films are in the order that the wave meets them.
-pub fn Wave.split(self, films: [Film]) -> Split {
-  var stack = identity
-  for film in films { stack = stack.times(@matrix(film)) }
-  @split_by(stack)
+pub fn Passage.new(wave: Wave, films: [Film]) -> Passage {
+  matrices = films.map(film => wave.matrix(film))
+  var in_front = List.filled(films.size + 1, identity), behind = in_front
+  for at, matrix in matrices { in_front[at + 1] = in_front[at].times(matrix) }
+  for at, matrix in reverse matrices { behind[at] = matrix.times(behind[at + 1]) }
+  Passage { wave, films, in_front, behind }
+}
+
+pub fn Passage.split(self, change: Change) -> Split {
+  var stack = @in_front[change.first]
+  for at, thickness_nm in change.thicknesses_nm {
+    stack = stack.times(@wave.matrix(Film { ..@films[change.first + at], thickness_nm }))
+  }
+
+  @wave.split_by(stack.times(@behind[change.end()]))
 }
 
 // The complex matrix [[a, ib], [ic, d]] / scale. Without absorption, every product has this form.

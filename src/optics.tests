@@ -1,5 +1,7 @@
 const glass = 1.5
 
+fn Wave.split(self, films: [Film]) -> Split { Passage(self, films).split(Change {}) }
+
 fn quarter_wave(index: F64) -> Film { Film { index, thickness_nm: 550.0 / 4.0 / index } }
 
 fn mirror(pairs: Size) -> List<Film> {
@@ -76,4 +78,29 @@ test "light adds up" (plane: Plane, angle: u8, incident: u8, substrate: u8, step
   angle_deg = F64(angle) * 89.99 / 255.0
   split = Wave(plane, 550.0, angle_deg, index_from(incident), index_from(substrate)).split(films)
   expect (split.reflectance + split.transmittance).is_near(1.0, 1e-9)
+}
+
+fn Wave.plain_split(self, films: [Film]) -> Split {
+  var stack = identity
+  for film in films { stack = stack.times(@matrix(film)) }
+  @split_by(stack)
+}
+
+test "trying a change is like starting again" (plane: Plane, angle: u8, steps: [(u8, u8, u8?)]) {
+  wave = Wave(plane, 550.0, F64(angle) / 3.0, 1.3, glass)
+  before = steps.map(step => Film { index: index_from(step.0), thickness_nm: F64(step.1) })
+  after =
+    steps.map(step => Film { index: index_from(step.0), thickness_nm: F64(step.2 else step.1) })
+
+  change =
+    Change.between(before.map(film => film.thickness_nm), after.map(film => film.thickness_nm))
+  (fast, plain) = (Passage(wave, before).split(change), wave.plain_split(after))
+  expect fast.reflectance.is_near(plain.reflectance, 1e-11)
+  expect fast.transmittance.is_near(plain.transmittance, 1e-11)
+}
+
+test "a change is as short as it can be" {
+  expect Change.between([1.0, 2.0], [1.0, 2.0]) == Change {}
+  expect Change.between([1.0, 2.0, 3.0, 4.0, 5.0], [1.0, 9.0, 3.0, 9.0, 5.0])
+    == Change { first: 1, thicknesses_nm: [9.0, 3.0, 9.0] }
 }

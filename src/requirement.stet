@@ -1,9 +1,9 @@
 // A customer's limits on reflection, and where a design comes closest to them.
 
 import ./design { Design }
-import ./light { Light, Ray }
+import ./light { Light, LitDesign, Ray }
 import ./problem { Problem }
-import ./variation { Variation }
+import ./variation { Trial, Variation }
 
 // At each wavelength and angle of the light, the reflectance has to be within these limits. They're
 // fractions, so 0.005 is 0.5%.
@@ -40,21 +40,22 @@ fn Requirement.margin(self, reflectance: F64) -> F64 {
   min(over_min, under_max)
 }
 
-fn Requirement.samples_at(self, ray: Ray, design: Design, variations: [Variation]) -> List<Sample>
+fn Requirement.samples_at(self, ray: Ray, design: Design, trials: [Trial]) -> List<Sample>
     fails Problem {
-  variations.map(variation => {
-    reflectance = ray.split(design, variation.thicknesses_nm(design)).reflectance
-    Sample { variation, ray, reflectance, margin: @margin(reflectance) }
+  lit = LitDesign(design, ray)
+  trials.map(trial => {
+    reflectance = lit.split(trial.change).reflectance
+    Sample { variation: trial.variation, ray, reflectance, margin: @margin(reflectance) }
   })
 }
 
-// Returns the sample with the least margin for each variation, or the first of several that tie.
-pub fn Requirement.worst_samples(self, design: Design, variations: [Variation]) -> List<Sample>
+// Returns the sample with the least margin for each trial, or the first of several that tie.
+pub fn Requirement.worst_samples(self, design: Design, trials: [Trial]) -> List<Sample>
     fails Problem {
   rays = @light.rays()
-  var worst = @samples_at(rays[0], design, variations)
+  var worst = @samples_at(rays[0], design, trials)
   for ray in rays[1..] {
-    for at, sample in @samples_at(ray, design, variations) {
+    for at, sample in @samples_at(ray, design, trials) {
       if sample.margin < worst[at].margin { worst[at] = sample }
     }
   }

@@ -1,6 +1,7 @@
 // The thickness variations that a design is tested with.
 
 import ./design { Design }
+import ./optics { Change }
 
 // One process error: a layer's own, or the one that a material's layers share.
 pub type Source = layer(Int) | material(Int)
@@ -39,4 +40,12 @@ pub fn Variation.thicknesses_nm(self, design: Design) -> List<F64> {
       :thicker(source) => designed + source.error_nm(design, at)
     }
   })
+}
+
+// A variation with the change that it makes, which is the same for every ray.
+pub data Trial { variation: Variation, change: Change }
+
+pub fn Trial.new(design: Design, variation: Variation) -> Trial {
+  designed = design.layers.map(layer => layer.thickness_nm)
+  Trial { variation, change: Change.between(designed, variation.thicknesses_nm(design)) }
 }

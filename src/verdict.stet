@@ -5,7 +5,7 @@ import ./light { tolerance }
 import ./problem { Problem }
 import ./requirement { Requirement, Sample }
 import ./sensitivity { Sensitivity, rank }
-import ./variation { Variation, sources }
+import ./variation { Trial, Variation, sources }
 
 pub type Status =
   // The design is outside the limits even with no errors.
@@ -38,7 +38,8 @@ pub fn judge(design: Design, requirement: Requirement) -> Verdict fails Problem 
     + errors.map(source => Variation.thinner(source))
     + errors.map(source => Variation.thicker(source))
 
-  samples = requirement.worst_samples(design, variations)
+  trials = variations.map(variation => Trial(design, variation))
+  samples = requirement.worst_samples(design, trials)
   as_designed = samples[0]
   var worst = as_designed
   for sample in samples {

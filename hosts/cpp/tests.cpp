@@ -183,6 +183,26 @@ void reports_match_the_reference() {
   CHECK(statuses.size() == 3);
 }
 
+// This would take minutes if each variation multiplied the whole stack again.
+void a_thousand_layers_are_assessed() {
+  Job job(2, 1000, 400, 5);
+  for (size_t at = 0; at < job.materials.size(); at++) {
+    job.materials[at].index.constant = 1.5 + 0.01 * at;  // More contrast would let no light in.
+  }
+
+  const coating_Requirement requirements[] = {{job.light(), 0.5, 1}};
+  const auto report = coating::assess(job.design(), requirements);
+  CHECK(report->ranking.size == 1005);
+
+  for (const auto& risk : items(report->ranking).first(20)) {
+    const auto layers = reference::varied(job.design(), risk.sensitivity.source, 1);
+    coating_Design design = job.design();
+    design.layers = lend(layers);
+    const coating_Sample& sample = risk.sensitivity.thicker;
+    CHECK(is_near(sample.reflectance, reference::reflectance(design, sample.ray)));
+  }
+}
+
 void threads_can_share_a_design() {
   const Job job(1, 10, 20, 3);
   std::vector<std::jthread> threads;
@@ -210,6 +230,7 @@ void a_refusal_is_an_exception_that_says_why() {
 int main() {
   spectra_match_the_reference();
   reports_match_the_reference();
+  a_thousand_layers_are_assessed();
   threads_can_share_a_design();
   a_refusal_is_an_exception_that_says_why();
 }
