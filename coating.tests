@@ -60,9 +60,16 @@ test "a filter that's a thousandth of a nanometer wide is still calculated" {
   expect points[199].transmittance < 0.2
 }
 
-test "a result that rounding has spoiled is refused" {
-  expect spectrum(cavity(22), head_on([400.0 + 1e-10])) fails :imprecise(_)
-  expect spectrum(on_glass([layer(fluoride, 1e300)]), head_on([550.0])) fails :imprecise(_)
+// The exact answer is from 60-digit arithmetic. It moves by 4e-5 at the next float's wavelength.
+test "a far narrower one is as exact as its wavelength is" {
+  expect spectrum(cavity(22), head_on([400.0 + 1e-10]))[0].reflectance.is_near(0.035250, 4e-5)
+}
+
+test "a result that overflows is refused" {
+  var dense = on_glass([])
+  dense.materials[glass].index = :constant(1e200)
+  expect spectrum(dense, head_on([550.0])) fails :overflow(_)
+  expect spectrum(on_glass([layer(fluoride, 1e300)]), head_on([550.0])) fails :overflow(_)
 }
 
 expect describe(:bad_angle(90.0)) == "an angle of 90 degrees isn't at least 0 and under 90"

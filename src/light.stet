@@ -3,7 +3,7 @@
 import ./design { Design }
 import ./dispersion { is_positive }
 import ./optics { Change, Film, Passage, Plane, Split, Wave }
-import ./problem { Imprecision, Problem }
+import ./problem { Overflow, Problem }
 
 // Reflectance and transmittance always add up to 1 within this much.
 export const tolerance = 1e-9
@@ -73,9 +73,9 @@ pub fn LitDesign.split(self, change: Change) -> Split fails Problem {
     mean.transmittance += split.transmittance / F64(@passages.size)
   }
 
-  // This also keeps every NaN out of the results.
+  // Absurd input, such as an index of 1e200, overflows and gives a NaN.
   if not (mean.reflectance + mean.transmittance).is_near(1.0, tolerance) {
-    fail :imprecise(Imprecision { wavelength_nm: @ray.wavelength_nm, angle_deg: @ray.angle_deg })
+    fail :overflow(Overflow { wavelength_nm: @ray.wavelength_nm, angle_deg: @ray.angle_deg })
   }
 
   mean

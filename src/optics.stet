@@ -67,8 +67,6 @@ fn Wave.matrix(self, film: Film) -> Matrix {
   }
 }
 
-// Neither fraction is worked out from the other, so their sum shows if the product of the
-// matrices has lost its digits.
 fn Wave.split_by(self, stack: Matrix) -> Split {
   entry = @incident_normal / @weight(@incident_index)
 
@@ -77,19 +75,17 @@ fn Wave.split_by(self, stack: Matrix) -> Split {
   exit = squared.abs().sqrt() / @weight(@substrate_index)
   (exit_re, exit_im) = if squared < 0.0 { (0.0, -exit) } else { (exit, 0.0) }
 
-  // The two fields along the front surface, in the same units. Their sum is the incoming wave, and
-  // their difference is the reflected one.
-  (u_re, u_im) = (entry * (stack.a - stack.b * exit_im), entry * stack.b * exit_re)
-  (v_re, v_im) = (stack.d * exit_re, stack.c + stack.d * exit_im)
-  incoming = power(u_re + v_re, u_im + v_im)
+  // The reflected wave is the difference between the two fields along the front surface.
+  re = entry * (stack.a - stack.b * exit_im) - stack.d * exit_re
+  im = entry * stack.b * exit_re - stack.c - stack.d * exit_im
+  reflected = re * re + im * im
+  transmitted = 4.0 * entry * exit_re * stack.scale * stack.scale
 
-  Split {
-    reflectance: power(u_re - v_re, u_im - v_im) / incoming,
-    transmittance: 4.0 * entry * exit_re * stack.scale * stack.scale / incoming,
-  }
+  // Nothing is absorbed, so this equals the textbook's sum of the two fields. But near a sharp
+  // resonance that one rounds differently from `reflected`, and can put the reflectance over 1.
+  incoming = reflected + transmitted
+  Split { reflectance: reflected / incoming, transmittance: transmitted / incoming }
 }
-
-fn power(re: F64, im: F64) -> F64 { re * re + im * im }
 
 // New thicknesses for a run of neighboring films. An empty one changes nothing.
 pub data Change { first: Size = 0, thicknesses_nm: List<F64> = [] }

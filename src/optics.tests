@@ -76,8 +76,16 @@ fn index_from(step: u8) -> F64 { 1.0 + F64(step) / 100.0 }
 test "light adds up" (plane: Plane, angle: u8, incident: u8, substrate: u8, steps: [(u8, u16)]) {
   films = steps.map(((index, size)) => Film { index: index_from(index), thickness_nm: F64(size) })
   angle_deg = F64(angle) * 89.99 / 255.0
-  split = Wave(plane, 550.0, angle_deg, index_from(incident), index_from(substrate)).split(films)
-  expect (split.reflectance + split.transmittance).is_near(1.0, 1e-9)
+  wave = Wave(plane, 550.0, angle_deg, index_from(incident), index_from(substrate))
+  split = wave.split(films)
+  expect (split.reflectance + split.transmittance).is_near(1.0, 1e-15)
+  expect 0.0 <= split.reflectance <= 1.0 and 0.0 <= split.transmittance <= 1.0
+
+  // `split_by` relies on no film gaining or losing power, which means a determinant of 1.
+  for film in films {
+    m = wave.matrix(film)
+    expect (m.a * m.d + m.b * m.c).is_near(m.scale * m.scale, 1e-14)
+  }
 }
 
 fn Wave.plain_split(self, films: [Film]) -> Split {

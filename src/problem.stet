@@ -1,5 +1,5 @@
 pub data MissingIndex { material: Int, wavelength_nm: F64 }
-pub data Imprecision { wavelength_nm: F64, angle_deg: F64 }
+pub data Overflow { wavelength_nm: F64, angle_deg: F64 }
 
 // Why a call was refused. Materials, layers and requirements are given by their positions, from 0.
 pub type Problem =
@@ -17,7 +17,7 @@ pub type Problem =
   | bad_wavelength(F64)
   | bad_angle(F64)
   | missing_index(MissingIndex)
-  | imprecise(Imprecision)
+  | overflow(Overflow)
 
 pub Problem is Shown {
   fn text(self) -> Text {
@@ -40,8 +40,7 @@ pub Problem is Shown {
       :bad_wavelength(nm) => "a wavelength of {nm} nm isn't positive and finite"
       :bad_angle(degrees) => "an angle of {degrees} degrees isn't at least 0 and under 90"
       :missing_index(at) => "materials[{at.material}] has no index at {at.wavelength_nm} nm"
-      :imprecise(at) =>
-        "rounding spoils the result at {at.wavelength_nm} nm and {at.angle_deg} degrees"
+      :overflow(at) => "the numbers are too large or small to work with at {at.wavelength_nm} nm and {at.angle_deg} degrees"
     }
   }
 }

@@ -184,12 +184,7 @@ void reports_match_the_reference() {
 }
 
 // This would take minutes if each variation multiplied the whole stack again.
-void a_thousand_layers_are_assessed() {
-  Job job(2, 1000, 400, 5);
-  for (size_t at = 0; at < job.materials.size(); at++) {
-    job.materials[at].index.constant = 1.5 + 0.01 * at;  // More contrast would let no light in.
-  }
-
+void check_thousand_layers(const Job& job) {
   const coating_Requirement requirements[] = {{job.light(), 0.5, 1}};
   const auto report = coating::assess(job.design(), requirements);
   CHECK(report->ranking.size == 1005);
@@ -199,8 +194,31 @@ void a_thousand_layers_are_assessed() {
     coating_Design design = job.design();
     design.layers = lend(layers);
     const coating_Sample& sample = risk.sensitivity.thicker;
-    CHECK(is_near(sample.reflectance, reference::reflectance(design, sample.ray)));
+    const double expected = reference::reflectance(design, sample.ray);
+
+    // On a sharp resonance, the wavelength's own last bit is worth more than 1e-11.
+    coating_Ray next = sample.ray;
+    next.wavelength_nm = std::nextafter(next.wavelength_nm, 1e9);
+    const double last_bit = std::abs(reference::reflectance(design, next) - expected);
+    CHECK(std::abs(sample.reflectance - expected) <= std::max(1e-11, last_bit));
   }
+}
+
+void a_thousand_faint_layers_are_assessed() {
+  Job job(2, 1000, 400, 5);
+  for (size_t at = 0; at < job.materials.size(); at++) {
+    job.materials[at].index.constant = 1.5 + 0.01 * at;
+  }
+
+  check_thousand_layers(job);
+}
+
+// Among this job's four million samples are some that land on very sharp resonances.
+void a_thousand_strong_layers_are_assessed() {
+  Job job(3, 1000, 400, 5);
+  job.materials[0].index.constant = 1;
+  job.polarization = coating_Polarization_unpolarized;
+  check_thousand_layers(job);
 }
 
 void threads_can_share_a_design() {
@@ -230,7 +248,8 @@ void a_refusal_is_an_exception_that_says_why() {
 int main() {
   spectra_match_the_reference();
   reports_match_the_reference();
-  a_thousand_layers_are_assessed();
+  a_thousand_faint_layers_are_assessed();
+  a_thousand_strong_layers_are_assessed();
   threads_can_share_a_design();
   a_refusal_is_an_exception_that_says_why();
 }
