@@ -1,6 +1,9 @@
 // Calculates how a stack of thin, transparent coatings reflects light, and which thickness error
 // uses up most of the margin that a customer's limits allow.
 
+// A panic would abort the quoting program.
+must not panic
+
 import ./src/design { Design }
 import ./src/light { Light, LitDesign, Ray }
 import ./src/optics { Change }

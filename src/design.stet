@@ -44,8 +44,16 @@ fn is_amount(x: F64) -> Bool { x >= 0.0 and x.is_finite() }
 
 fn Design.has_material(self, material: Int) -> Bool { 0 <= material < @materials.size }
 
+pub spec fn Design.has_its_materials(self) -> Bool {
+  @has_material(@incident_medium)
+    and @has_material(@substrate)
+    and every layer in @layers { @has_material(layer.material) }
+}
+
 // These rules aren't in the types, since C++ that broke a type's rule would be aborted.
 pub fn Design.validate(self) fails Problem {
+  claim if succeeds { @has_its_materials() }
+
   for at, material in @materials {
     if not material.index.is_valid() { fail :bad_index(at) }
     if not material.shared_error.is_valid() { fail :bad_shared_error(at) }
@@ -65,6 +73,8 @@ pub fn Design.validate(self) fails Problem {
 }
 
 pub fn Design.index_of(self, material: Int, wavelength_nm: F64) -> F64 fails Problem {
+  proved require @has_material(material)
+
   @materials[material].index.index_at(wavelength_nm)
     else fail :missing_index(MissingIndex { material, wavelength_nm })
 }

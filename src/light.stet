@@ -28,10 +28,14 @@ pub data Light {
   polarization: Polarization,
 }
 
+pub fn Light.is_empty(self) -> Bool { @wavelengths_nm.is_empty() or @angles_deg.is_empty() }
+
 pub data Ray { wavelength_nm: F64, angle_deg: F64, polarization: Polarization }
 
 // Returns all the wavelengths at the first angle, then all at the second, and so on.
 pub fn Light.rays(self) -> List<Ray> fails Problem {
+  claim if succeeds { result.size == @wavelengths_nm.size * @angles_deg.size }
+
   for wavelength_nm in @wavelengths_nm {
     if not is_positive(wavelength_nm) { fail :bad_wavelength(wavelength_nm) }
   }
@@ -48,9 +52,13 @@ pub fn Light.rays(self) -> List<Ray> fails Problem {
 }
 
 // A design with one ray shining on it, which has a passage for each of the ray's planes.
-pub type LitDesign { ray: Ray, passages: List<Passage> }
+pub type LitDesign { ray: Ray, pub readonly layer_count: Size, passages: List<Passage> }
+  claim every passage in @passages { passage.films.size == @layer_count }
 
 pub fn LitDesign.new(design: Design, ray: Ray) -> LitDesign fails Problem {
+  proved require design.has_its_materials()
+  claim if succeeds { result.layer_count == design.layers.size }
+
   incident = design.index_of(design.incident_medium, ray.wavelength_nm)
   substrate = design.index_of(design.substrate, ray.wavelength_nm)
   films = design.layers.map(layer => Film {
@@ -62,10 +70,12 @@ pub fn LitDesign.new(design: Design, ray: Ray) -> LitDesign fails Problem {
     Passage(Wave(plane, ray.wavelength_nm, ray.angle_deg, incident, substrate), films)
   })
 
-  LitDesign { ray, passages }
+  LitDesign { ray, layer_count: films.size, passages }
 }
 
 pub fn LitDesign.split(self, change: Change) -> Split fails Problem {
+  proved require change.end() <= @layer_count
+
   var mean = Split { reflectance: 0.0, transmittance: 0.0 }
   for passage in @passages {
     split = passage.split(change)

@@ -95,6 +95,7 @@ pub fn Change.end(self) -> Int { @first + @thicknesses_nm.size }
 // Returns the shortest run that has all the differences.
 pub fn Change.between(before: [F64], after: [F64]) -> Change {
   require before.size == after.size
+  claim result.end() <= before.size
 
   // The end moves first, so that every empty change starts at 0, and rounds the same way.
   var first = 0, end = after.size
@@ -105,11 +106,17 @@ pub fn Change.between(before: [F64], after: [F64]) -> Change {
 
 // A wave's way through a stack. It keeps the product of the matrices on each side of every
 // interface, so that trying a change costs only as much as the films in it.
-pub type Passage { wave: Wave, films: List<Film>, in_front: List<Matrix>, behind: List<Matrix> }
-  where in_front.size == films.size + 1 and behind.size == films.size + 1
+pub type Passage {
+  wave: Wave,
+  pub readonly films: List<Film>,
+  in_front: List<Matrix>,
+  behind: List<Matrix>,
+} where in_front.size == films.size + 1 and behind.size == films.size + 1
 
 // The films are in the order that the wave meets them.
 pub fn Passage.new(wave: Wave, films: [Film]) -> Passage {
+  claim result.films.size == films.size
+
   matrices = films.map(film => wave.matrix(film))
   var in_front = List.filled(films.size + 1, identity), behind = in_front
   for at, matrix in matrices { in_front[at + 1] = in_front[at].times(matrix) }
@@ -118,6 +125,8 @@ pub fn Passage.new(wave: Wave, films: [Film]) -> Passage {
 }
 
 pub fn Passage.split(self, change: Change) -> Split {
+  proved require change.end() <= @films.size
+
   var stack = @in_front[change.first]
   for at, thickness_nm in change.thicknesses_nm {
     stack = stack.times(@wave.matrix(Film { ..@films[change.first + at], thickness_nm }))

@@ -3,7 +3,7 @@
 import ./design { Design }
 import ./light { Light, LitDesign, Ray }
 import ./problem { Problem }
-import ./variation { Trial, Variation }
+import ./variation { Trial, Variation, can_try }
 
 // At each wavelength and angle of the light, the reflectance has to be within these limits. They're
 // fractions, so 0.005 is 0.5%.
@@ -29,7 +29,7 @@ pub data Sample {
 pub fn Requirement.validate(self, position: Int) fails Problem {
   (low, high) = (@min_reflectance, @max_reflectance)
   if not 0.0 <= low <= high <= 1.0 or (low == 0.0 and high == 1.0) { fail :bad_limits(position) }
-  if @light.wavelengths_nm.is_empty() or @light.angles_deg.is_empty() { fail :no_samples(position) }
+  if @light.is_empty() { fail :no_samples(position) }
 }
 
 // No error can take a reflectance past 0 or 1, so being near those doesn't count.
@@ -42,6 +42,8 @@ fn Requirement.margin(self, reflectance: F64) -> F64 {
 
 fn Requirement.samples_at(self, ray: Ray, design: Design, trials: [Trial]) -> List<Sample>
     fails Problem {
+  proved require can_try(design, trials)
+
   lit = LitDesign(design, ray)
   trials.map(trial => {
     reflectance = lit.split(trial.change).reflectance
@@ -52,6 +54,9 @@ fn Requirement.samples_at(self, ray: Ray, design: Design, trials: [Trial]) -> Li
 // Returns the sample with the least margin for each trial, or the first of several that tie.
 pub fn Requirement.worst_samples(self, design: Design, trials: [Trial]) -> List<Sample>
     fails Problem {
+  proved require can_try(design, trials), not @light.is_empty()
+  claim if succeeds { result.size == trials.size }
+
   rays = @light.rays()
   var worst = @samples_at(rays[0], design, trials)
   for ray in rays[1..] {

@@ -21,6 +21,8 @@ pub fn sources(design: Design) -> List<Source> {
 
 // Returns how far this error can move one layer.
 fn Source.error_nm(self, design: Design, at: Int) -> F64 {
+  proved require design.has_its_materials(), 0 <= at < design.layers.size
+
   layer = design.layers[at]
   if self == :layer(at) {
     layer.error.nm_at(layer.thickness_nm)
@@ -32,6 +34,8 @@ fn Source.error_nm(self, design: Design, at: Int) -> F64 {
 }
 
 pub fn Variation.thicknesses_nm(self, design: Design) -> List<F64> {
+  proved require design.has_its_materials()
+
   List.filled_by(design.layers.size, at => {
     designed = design.layers[at].thickness_nm
     match self {
@@ -46,6 +50,13 @@ pub fn Variation.thicknesses_nm(self, design: Design) -> List<F64> {
 pub data Trial { variation: Variation, change: Change }
 
 pub fn Trial.new(design: Design, variation: Variation) -> Trial {
+  proved require design.has_its_materials()
+  claim result.variation == variation and result.change.end() <= design.layers.size
+
   designed = design.layers.map(layer => layer.thickness_nm)
   Trial { variation, change: Change.between(designed, variation.thicknesses_nm(design)) }
+}
+
+pub spec fn can_try(design: Design, trials: [Trial]) -> Bool {
+  design.has_its_materials() and every trial in trials { trial.change.end() <= design.layers.size }
 }

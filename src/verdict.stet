@@ -33,6 +33,8 @@ fn status_of(designed_margin: F64, worst_margin: F64) -> Status {
 }
 
 pub fn judge(design: Design, requirement: Requirement) -> Verdict fails Problem {
+  proved require design.has_its_materials(), not requirement.light.is_empty()
+
   errors = sources(design)
   variations = [Variation.as_designed]
     + errors.map(source => Variation.thinner(source))
