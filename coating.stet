@@ -17,6 +17,11 @@ pub data Point { ray: Ray, reflectance: F64, transmittance: F64 }
 
 // Returns a point for each wavelength at the first angle, then for each at the second, and so on.
 export fn spectrum(design: Design, light: Light) -> List<Point> fails Problem {
+  // **Light adds up.**
+  claim if succeeds {
+    every point in result { (point.reflectance + point.transmittance).is_near(1.0, 1e-9) }
+  }
+
   design.validate()
   light.rays().map(ray => {
     split = LitDesign(design, ray).split(Change {})

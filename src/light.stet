@@ -32,9 +32,30 @@ pub fn Light.is_empty(self) -> Bool { @wavelengths_nm.is_empty() or @angles_deg.
 
 pub data Ray { wavelength_nm: F64, angle_deg: F64, polarization: Polarization }
 
+pub fn Light.ray(self, wavelength_nm: F64, angle_deg: F64) -> Ray {
+  Ray { wavelength_nm, angle_deg, polarization: @polarization }
+}
+
+pub spec fn Light.has(self, ray: Ray) -> Bool {
+  @wavelengths_nm.has(ray.wavelength_nm)
+    and @angles_deg.has(ray.angle_deg)
+    and ray.polarization == @polarization
+}
+
 // Returns all the wavelengths at the first angle, then all at the second, and so on.
 pub fn Light.rays(self) -> List<Ray> fails Problem {
   claim if succeeds { result.size == @wavelengths_nm.size * @angles_deg.size }
+  claim if succeeds {
+    every ray in result { @has(ray) }
+  }
+
+  claim if succeeds {
+    every angle in @angles_deg {
+      every wavelength in @wavelengths_nm {
+        any ray in result { identical(ray, @ray(wavelength, angle)) }
+      }
+    }
+  }
 
   for wavelength_nm in @wavelengths_nm {
     if not is_positive(wavelength_nm) { fail :bad_wavelength(wavelength_nm) }
@@ -43,9 +64,7 @@ pub fn Light.rays(self) -> List<Ray> fails Problem {
   var rays = List<Ray>()
   for angle_deg in @angles_deg {
     if not 0.0 <= angle_deg < 90.0 { fail :bad_angle(angle_deg) }
-    for wavelength_nm in @wavelengths_nm {
-      rays.push(Ray { wavelength_nm, angle_deg, polarization: @polarization })
-    }
+    for wavelength_nm in @wavelengths_nm { rays.push(@ray(wavelength_nm, angle_deg)) }
   }
 
   rays
@@ -75,6 +94,7 @@ pub fn LitDesign.new(design: Design, ray: Ray) -> LitDesign fails Problem {
 
 pub fn LitDesign.split(self, change: Change) -> Split fails Problem {
   proved require change.end() <= @layer_count
+  claim if succeeds { adds_up(result) }
 
   var mean = Split { reflectance: 0.0, transmittance: 0.0 }
   for passage in @passages {
@@ -84,9 +104,14 @@ pub fn LitDesign.split(self, change: Change) -> Split fails Problem {
   }
 
   // Absurd input, such as an index of 1e200, overflows and gives a NaN.
-  if not (mean.reflectance + mean.transmittance).is_near(1.0, tolerance) {
+  if not adds_up(mean) {
     fail :overflow(Overflow { wavelength_nm: @ray.wavelength_nm, angle_deg: @ray.angle_deg })
   }
 
   mean
+}
+
+fn adds_up(split: Split) -> Bool {
+  0.0 <= split.reflectance <= 1.0
+    and (split.reflectance + split.transmittance).is_near(1.0, tolerance)
 }

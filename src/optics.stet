@@ -96,6 +96,8 @@ pub fn Change.end(self) -> Int { @first + @thicknesses_nm.size }
 pub fn Change.between(before: [F64], after: [F64]) -> Change {
   require before.size == after.size
   claim result.end() <= before.size
+  claim identical(result.thicknesses_nm[..], after[result.first..result.end()])
+  claim every at in 0..after.size { result.first <= at < result.end() or before[at] == after[at] }
 
   // The end moves first, so that every empty change starts at 0, and rounds the same way.
   var first = 0, end = after.size

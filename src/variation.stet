@@ -11,8 +11,19 @@ pub type Variation = as_designed | thinner(Source) | thicker(Source)
 
 // Returns each layer, and then each material that a layer is made of.
 pub fn sources(design: Design) -> List<Source> {
+  proved require design.has_its_materials()
+
+  // **Nothing is left out.**
+  claim every at, layer in design.layers {
+    result.has(:layer(at)) and result.has(:material(layer.material))
+  }
+
   var found = List.filled_by(design.layers.size, at => Source.layer(at))
   for material in 0..design.materials.size {
+    invariant every at, layer in design.layers {
+      found.has(:layer(at)) and (layer.material >= material or found.has(:material(layer.material)))
+    }
+
     if design.layers.any(layer => layer.material == material) { found.push(:material(material)) }
   }
 
