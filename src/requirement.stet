@@ -24,25 +24,94 @@ pub data Sample {
   margin: F64,
 }
 
+pub spec fn Requirement.is_valid(self) -> Bool {
+  0.0 <= @min_reflectance <= @max_reflectance <= 1.0 and not @light.is_empty()
+}
+
 // A requirement that no design could fail is refused, since it's likely to be a slip, such as 1 for
 // 1%, that would otherwise pass.
 pub fn Requirement.validate(self, position: Int) fails Problem {
+  claim if succeeds { @is_valid() }
+
   (low, high) = (@min_reflectance, @max_reflectance)
   if not 0.0 <= low <= high <= 1.0 or (low == 0.0 and high == 1.0) { fail :bad_limits(position) }
   if @light.is_empty() { fail :no_samples(position) }
 }
 
 // No error can take a reflectance past 0 or 1, so being near those doesn't count.
-fn Requirement.margin(self, reflectance: F64) -> F64 {
+pub fn Requirement.margin(self, reflectance: F64) -> F64 {
   (over_min, under_max) = (reflectance - @min_reflectance, @max_reflectance - reflectance)
   if @min_reflectance == 0.0 { return under_max }
   if @max_reflectance == 1.0 { return over_min }
   min(over_min, under_max)
 }
 
+// One sample's reflectance, worked out by itself, or NaN if that's refused. The claims are stated
+// in terms of this, so they say nothing of whether the optics are right.
+pub spec fn reflectance_of(design: Design, variation: Variation, ray: Ray) -> F64 {
+  opaque
+  if not design.has_its_materials() { return F64.nan() }
+  calculate_alone(design, variation, ray) else F64.nan()
+}
+
+fn calculate_alone(design: Design, variation: Variation, ray: Ray) -> F64? {
+  proved require design.has_its_materials()
+
+  (LitDesign(design, ray).split(Trial(design, variation).change).reflectance) catch _ { none }
+}
+
+// Whether the sample is of this variation at one of the requirement's rays, with the right numbers.
+pub spec fn Requirement.is_true_sample(
+  self,
+  design: Design,
+  variation: Variation,
+  sample: Sample,
+) -> Bool {
+  sample.variation == variation
+    and @light.has(sample.ray)
+    and identical(sample.reflectance, reflectance_of(design, variation, sample.ray))
+    and 0.0 <= sample.reflectance <= 1.0
+    and identical(sample.margin, @margin(sample.reflectance))
+    and sample.margin.is_finite()
+}
+
+pub spec fn Requirement.leaves(
+  self,
+  design: Design,
+  variation: Variation,
+  ray: Ray,
+  margin: F64,
+) -> Bool {
+  reflectance = reflectance_of(design, variation, ray)
+  0.0 <= reflectance <= 1.0 and @margin(reflectance) >= margin
+}
+
+pub spec fn Requirement.always_leaves(
+  self,
+  design: Design,
+  variation: Variation,
+  margin: F64,
+) -> Bool {
+  every angle in @light.angles_deg {
+    every wavelength in @light.wavelengths_nm {
+      @leaves(design, variation, @light.ray(wavelength, angle), margin)
+    }
+  }
+}
+
+pub proof fn leaves_less(requirement: Requirement, design: Design, sample: Sample, less: F64) {
+  require requirement.always_leaves(design, sample.variation, sample.margin), less <= sample.margin
+  claim requirement.always_leaves(design, sample.variation, less)
+}
+
 fn Requirement.samples_at(self, ray: Ray, design: Design, trials: [Trial]) -> List<Sample>
     fails Problem {
-  proved require can_try(design, trials)
+  proved require can_try(design, trials), @is_valid(), @light.has(ray)
+  claim if succeeds {
+    result.size == trials.size and every at, sample in result {
+      identical(sample.ray, ray) and @is_true_sample(design, trials[at].variation, sample)
+    }
+  }
 
   lit = LitDesign(design, ray)
   trials.map(trial => {
@@ -54,16 +123,42 @@ fn Requirement.samples_at(self, ray: Ray, design: Design, trials: [Trial]) -> Li
 // Returns the sample with the least margin for each trial, or the first of several that tie.
 pub fn Requirement.worst_samples(self, design: Design, trials: [Trial]) -> List<Sample>
     fails Problem {
-  proved require can_try(design, trials), not @light.is_empty()
+  proved require can_try(design, trials), @is_valid()
   claim if succeeds { result.size == trials.size }
-
-  rays = @light.rays()
-  var worst = @samples_at(rays[0], design, trials)
-  for ray in rays[1..] {
-    for at, sample in @samples_at(ray, design, trials) {
-      if sample.margin < worst[at].margin { worst[at] = sample }
+  claim if succeeds {
+    every at, sample in result {
+      @is_true_sample(design, trials[at].variation, sample)
+        and @always_leaves(design, trials[at].variation, sample.margin)
     }
   }
 
+  rays = @light.rays()
+  var worst = @samples_at(rays[0], design, trials)
+  for next in 1..rays.size {
+    invariant worst.size == trials.size
+    invariant every at, sample in worst { @is_true_sample(design, trials[at].variation, sample) }
+    invariant every at, sample in worst {
+      every done in 0..next {
+        @leaves(design, trials[at].variation, rays[done], sample.margin)
+      }
+    }
+
+    keep_worse(edit worst, @samples_at(rays[next], design, trials))
+  }
+
   worst
+}
+
+fn keep_worse(edit worst: [Sample], samples: [Sample]) {
+  require worst.size == samples.size
+  claim every at, sample in samples {
+    identical(
+      worst[at],
+      if sample.margin < (old worst)[at].margin { sample } else { (old worst)[at] },
+    )
+  }
+
+  for at, sample in samples {
+    if sample.margin < worst[at].margin { worst[at] = sample }
+  }
 }

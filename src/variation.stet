@@ -9,14 +9,30 @@ pub type Source = layer(Int) | material(Int)
 // The design as it's meant to be, or with one error at an end of its range.
 pub type Variation = as_designed | thinner(Source) | thicker(Source)
 
+pub spec fn Source.is_in(self, design: Design) -> Bool {
+  match self {
+    :layer(at) => 0 <= at < design.layers.size
+    :material(material) => any layer in design.layers { layer.material == material }
+  }
+}
+
+pub spec fn Variation.is_tested(self, design: Design) -> Bool {
+  match self {
+    :as_designed => true
+    :thinner(source) | :thicker(source) => source.is_in(design)
+  }
+}
+
 // Returns each layer, and then each material that a layer is made of.
 pub fn sources(design: Design) -> List<Source> {
   proved require design.has_its_materials()
 
   // **Nothing is left out.**
-  claim every at, layer in design.layers {
-    result.has(:layer(at)) and result.has(:material(layer.material))
+  claim every source: Source {
+    if source.is_in(design) { result.has(source) }
   }
+
+  claim every source in result { source.is_in(design) }
 
   var found = List.filled_by(design.layers.size, at => Source.layer(at))
   for material in 0..design.materials.size {
@@ -24,9 +40,12 @@ pub fn sources(design: Design) -> List<Source> {
       found.has(:layer(at)) and (layer.material >= material or found.has(:material(layer.material)))
     }
 
+    invariant every source in found { source.is_in(design) }
+
     if design.layers.any(layer => layer.material == material) { found.push(:material(material)) }
   }
 
+  prove every at in 0..design.layers.size { found.has(:layer(at)) }
   found
 }
 
@@ -47,14 +66,16 @@ fn Source.error_nm(self, design: Design, at: Int) -> F64 {
 pub fn Variation.thicknesses_nm(self, design: Design) -> List<F64> {
   proved require design.has_its_materials()
 
-  List.filled_by(design.layers.size, at => {
-    designed = design.layers[at].thickness_nm
-    match self {
-      :as_designed => designed
-      :thinner(source) => designed - source.error_nm(design, at)
-      :thicker(source) => designed + source.error_nm(design, at)
-    }
-  })
+  var thicknesses = List<F64>()
+  for at, layer in design.layers {
+    thicknesses.push(match self {
+      :as_designed => layer.thickness_nm
+      :thinner(source) => layer.thickness_nm - source.error_nm(design, at)
+      :thicker(source) => layer.thickness_nm + source.error_nm(design, at)
+    })
+  }
+
+  thicknesses
 }
 
 // A variation with the change that it makes, which is the same for every ray.
@@ -69,5 +90,9 @@ pub fn Trial.new(design: Design, variation: Variation) -> Trial {
 }
 
 pub spec fn can_try(design: Design, trials: [Trial]) -> Bool {
-  design.has_its_materials() and every trial in trials { trial.change.end() <= design.layers.size }
+  design.has_its_materials() and every trial in trials {
+    trial.change.end() <= design.layers.size
+      and Trial(design, trial.variation) returns _
+      and identical(trial, Trial(design, trial.variation))
+  }
 }

@@ -3,9 +3,9 @@
 import ./design { Design }
 import ./light { tolerance }
 import ./problem { Problem }
-import ./requirement { Requirement, Sample }
+import ./requirement { Requirement, Sample, leaves_less }
 import ./sensitivity { Sensitivity, rank }
-import ./variation { Trial, Variation, sources }
+import ./variation { Source, Trial, Variation, sources }
 
 pub type Status =
   // The design is outside the limits even with no errors.
@@ -32,20 +32,49 @@ fn status_of(designed_margin: F64, worst_margin: F64) -> Status {
   if worst_margin >= tolerance { :enough_margin } else { :too_little_margin }
 }
 
+// Whether the verdict's two samples are real ones, and no others are worse.
+pub spec fn Verdict.names_the_worst(self, design: Design, requirement: Requirement) -> Bool {
+  requirement.is_true_sample(design, :as_designed, @as_designed)
+    and requirement.always_leaves(design, :as_designed, @as_designed.margin)
+    and @worst.variation.is_tested(design)
+    and requirement.is_true_sample(design, @worst.variation, @worst)
+    and every variation: Variation {
+      if variation.is_tested(design) { requirement.always_leaves(design, variation, @worst.margin) }
+    }
+}
+
 pub fn judge(design: Design, requirement: Requirement) -> Verdict fails Problem {
-  proved require design.has_its_materials(), not requirement.light.is_empty()
+  proved require design.has_its_materials(), requirement.is_valid()
+  claim if succeeds { result.names_the_worst(design, requirement) }
+  claim if succeeds {
+    (result.status == :enough_margin) == (result.worst.margin >= 1e-9)
+  }
+
+  claim if succeeds {
+    (result.status == :fails_as_designed) == (result.as_designed.margin < 0.0)
+  }
 
   errors = sources(design)
-  variations = [Variation.as_designed]
-    + errors.map(source => Variation.thinner(source))
-    + errors.map(source => Variation.thicker(source))
+  variations = variations_of(errors)
+  prove every variation in variations { variation.is_tested(design) }
+  prove every variation: Variation {
+    if variation.is_tested(design) { variations.has(variation) }
+  }
 
   trials = variations.map(variation => Trial(design, variation))
   samples = requirement.worst_samples(design, trials)
-  as_designed = samples[0]
-  var worst = as_designed
-  for sample in samples {
-    if sample.margin < worst.margin { worst = sample }
+  (as_designed, worst) = (samples[0], worst_of(samples))
+
+  prove every sample in samples {
+    sample.variation.is_tested(design)
+      and requirement.is_true_sample(design, sample.variation, sample)
+      and requirement.always_leaves(design, sample.variation, sample.margin)
+  }
+
+  prove every at, variation in variations {
+    requirement.always_leaves(design, variation, worst.margin)
+  } by {
+    leaves_less(requirement, design, samples[at], worst.margin)
   }
 
   (thinner, thicker) = (samples[1..1 + errors.size], samples[1 + errors.size..])
@@ -54,4 +83,36 @@ pub fn judge(design: Design, requirement: Requirement) -> Verdict fails Problem 
   }))
 
   Verdict { status: status_of(as_designed.margin, worst.margin), as_designed, worst, sensitivities }
+}
+
+fn variations_of(errors: [Source]) -> List<Variation> {
+  claim result.size == 1 + 2 * errors.size and result[0] == :as_designed
+  claim every at, source in errors {
+    result[1 + at] == :thinner(source) and result[1 + errors.size + at] == :thicker(source)
+  }
+
+  claim every source in errors {
+    result.has(:thinner(source)) and result.has(:thicker(source))
+  }
+
+  claim every variation in result {
+    if variation is :thinner(source) | :thicker(source) { errors.has(source) }
+  }
+
+  [Variation.as_designed]
+    + errors.map(source => Variation.thinner(source))
+    + errors.map(source => Variation.thicker(source))
+}
+
+fn worst_of(samples: [Sample]) -> Sample {
+  proved require samples.size > 0, every sample in samples { sample.margin.is_finite() }
+  claim any sample in samples { identical(sample, result) }
+  claim every sample in samples { result.margin <= sample.margin }
+
+  var worst = samples[0]
+  for sample in samples {
+    if sample.margin < worst.margin { worst = sample }
+  }
+
+  worst
 }
