@@ -10,7 +10,7 @@ import ./src/optics { Change }
 import ./src/problem { Problem }
 import ./src/requirement { Requirement }
 import ./src/sensitivity { Risk, rank_overall }
-import ./src/verdict { Verdict, judge }
+import ./src/verdict { Verdict, judge, stays_within_limits }
 
 // The fractions of one ray's power that are reflected, and that enter the substrate.
 pub data Point { ray: Ray, reflectance: F64, transmittance: F64 }
@@ -42,6 +42,21 @@ pub data Report {
 // Judges the design against each requirement, as designed and then with one error at a time: each
 // layer's own and each material's shared one, both thinner and thicker.
 export fn assess(design: Design, requirements: [Requirement]) -> Report fails Problem {
+  // **One verdict each.**
+  claim if succeeds {
+    result.verdicts.size == requirements.size
+      and every at, verdict in result.verdicts { verdict.names_the_worst(design, requirements[at]) }
+  }
+
+  // **No false pass.**
+  claim if succeeds {
+    every at, verdict in result.verdicts {
+      if result.has_enough_margin or verdict.status == :enough_margin {
+        stays_within_limits(design, requirements[at])
+      }
+    }
+  }
+
   design.validate()
   if requirements.is_empty() { fail :no_requirements }
   for at, requirement in requirements { requirement.validate(at) }

@@ -40,6 +40,10 @@ pub fn Requirement.validate(self, position: Int) fails Problem {
 
 // No error can take a reflectance past 0 or 1, so being near those doesn't count.
 pub fn Requirement.margin(self, reflectance: F64) -> F64 {
+  claim if 0.0 <= reflectance <= 1.0 and result >= 1e-9 and @is_valid() {
+    @min_reflectance <= reflectance <= @max_reflectance
+  }
+
   (over_min, under_max) = (reflectance - @min_reflectance, @max_reflectance - reflectance)
   if @min_reflectance == 0.0 { return under_max }
   if @max_reflectance == 1.0 { return over_min }
@@ -96,6 +100,28 @@ pub spec fn Requirement.always_leaves(
     every wavelength in @light.wavelengths_nm {
       @leaves(design, variation, @light.ray(wavelength, angle), margin)
     }
+  }
+}
+
+pub spec fn Requirement.is_met(self, design: Design, variation: Variation) -> Bool {
+  every angle in @light.angles_deg {
+    every wavelength in @light.wavelengths_nm {
+      @min_reflectance
+        <= reflectance_of(design, variation, @light.ray(wavelength, angle))
+        <= @max_reflectance
+    }
+  }
+}
+
+pub proof fn margin_means_met(
+  requirement: Requirement,
+  design: Design,
+  variation: Variation,
+  margin: F64,
+) {
+  require requirement.is_valid()
+  claim if margin >= 1e-9 and requirement.always_leaves(design, variation, margin) {
+    requirement.is_met(design, variation)
   }
 }
 

@@ -3,7 +3,7 @@
 import ./design { Design }
 import ./light { tolerance }
 import ./problem { Problem }
-import ./requirement { Requirement, Sample, leaves_less }
+import ./requirement { Requirement, Sample, leaves_less, margin_means_met }
 import ./sensitivity { Sensitivity, rank }
 import ./variation { Source, Trial, Variation, sources }
 
@@ -43,6 +43,13 @@ pub spec fn Verdict.names_the_worst(self, design: Design, requirement: Requireme
     }
 }
 
+// What the customer needs, in words that have nothing to do with margins.
+pub spec fn stays_within_limits(design: Design, requirement: Requirement) -> Bool {
+  every variation: Variation {
+    if variation.is_tested(design) { requirement.is_met(design, variation) }
+  }
+}
+
 pub fn judge(design: Design, requirement: Requirement) -> Verdict fails Problem {
   proved require design.has_its_materials(), requirement.is_valid()
   claim if succeeds { result.names_the_worst(design, requirement) }
@@ -53,6 +60,8 @@ pub fn judge(design: Design, requirement: Requirement) -> Verdict fails Problem 
   claim if succeeds {
     (result.status == :fails_as_designed) == (result.as_designed.margin < 0.0)
   }
+
+  claim if succeeds and result.status == :enough_margin { stays_within_limits(design, requirement) }
 
   errors = sources(design)
   variations = variations_of(errors)
@@ -75,6 +84,12 @@ pub fn judge(design: Design, requirement: Requirement) -> Verdict fails Problem 
     requirement.always_leaves(design, variation, worst.margin)
   } by {
     leaves_less(requirement, design, samples[at], worst.margin)
+  }
+
+  prove every variation in variations {
+    if worst.margin >= 1e-9 { requirement.is_met(design, variation) }
+  } by {
+    margin_means_met(requirement, design, variation, worst.margin)
   }
 
   (thinner, thicker) = (samples[1..1 + errors.size], samples[1 + errors.size..])
