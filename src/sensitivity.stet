@@ -30,8 +30,16 @@ fn share(used: F64, margin: F64) -> F64 {
   if used <= 0.0 { 0.0 } else if margin <= 0.0 { F64.infinity() } else { used / margin }
 }
 
+pub spec fn is_ranked(sensitivities: [Sensitivity]) -> Bool {
+  every at, later in sensitivities {
+    every earlier in 0..at { not sensitivities[earlier].margin_used < later.margin_used }
+  }
+}
+
 // Ranks one requirement's errors, with the one that uses the most margin first.
 pub fn rank(sensitivities: [Sensitivity]) -> List<Sensitivity> {
+  claim is_ranked(result) and is_permutation(result, sensitivities)
+
   sensitivities.sorted_by(sensitivity => -sensitivity.margin_used)
 }
 

@@ -4,7 +4,7 @@ import ./design { Design }
 import ./light { tolerance }
 import ./problem { Problem }
 import ./requirement { Requirement, Sample, leaves_less, margin_means_met }
-import ./sensitivity { Sensitivity, rank }
+import ./sensitivity { Sensitivity, is_ranked, rank }
 import ./variation { Source, Trial, Variation, sources }
 
 pub type Status =
@@ -62,6 +62,9 @@ pub fn judge(design: Design, requirement: Requirement) -> Verdict fails Problem 
   }
 
   claim if succeeds and result.status == :enough_margin { stays_within_limits(design, requirement) }
+
+  // **The worst error comes first.**
+  claim if succeeds { is_ranked(result.sensitivities) }
 
   errors = sources(design)
   variations = variations_of(errors)
