@@ -56,17 +56,33 @@ struct [[gnu::visibility("hidden")]] Refused : std::runtime_error {
   coating_Problem problem;
 };
 
+namespace detail {
+
+// Without coating_TRY, running out of memory or passing an unknown `kind` would abort the process.
+// With no heap, each result can be freed by itself, but a call that stops leaks what it held.
+template <class Result, class Call> auto run(int ok_kind, Call call) {
+  Result result;
+  if (coating_TRY(nullptr, result = call()) != coating_RETURNED) {
+    throw std::runtime_error(coating_stopped());
+  }
+
+  if (result.kind != ok_kind) throw Refused(result.failed);
+  return Owned<decltype(result.ok)>(new auto(result.ok));
+}
+
+}  // namespace detail
+
 inline Owned<coating_PointList> spectrum(const coating_Design& design, const coating_Light& light) {
-  auto result = coating_spectrum(&design, &light);
-  if (result.kind != coating_PointListOrProblem_ok) throw Refused(result.failed);
-  return Owned<coating_PointList>(new auto(result.ok));
+  return detail::run<coating_PointListOrProblem>(coating_PointListOrProblem_ok, [&] {
+    return coating_spectrum(&design, &light);
+  });
 }
 
 inline Owned<coating_Report> assess(const coating_Design& design,
                                     std::span<const coating_Requirement> requirements) {
-  auto result = coating_assess(&design, {requirements.data(), requirements.size()});
-  if (result.kind != coating_ReportOrProblem_ok) throw Refused(result.failed);
-  return Owned<coating_Report>(new auto(result.ok));
+  return detail::run<coating_ReportOrProblem>(coating_ReportOrProblem_ok, [&] {
+    return coating_assess(&design, {requirements.data(), requirements.size()});
+  });
 }
 
 }  // namespace coating

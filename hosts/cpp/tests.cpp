@@ -243,6 +243,19 @@ void a_refusal_is_an_exception_that_says_why() {
   }
 }
 
+void an_unknown_polarization_does_not_abort() {
+  Job job(0, 1, 1, 1);
+  job.polarization = 7;
+
+  try {
+    coating::spectrum(job.design(), job.light());
+    CHECK(false);
+  } catch (const std::runtime_error&) {
+    job.polarization = coating_Polarization_s;
+    CHECK(coating::spectrum(job.design(), job.light())->size == 1);
+  }
+}
+
 }  // namespace
 
 int main() {
@@ -252,4 +265,5 @@ int main() {
   a_thousand_strong_layers_are_assessed();
   threads_can_share_a_design();
   a_refusal_is_an_exception_that_says_why();
+  an_unknown_polarization_does_not_abort();
 }
