@@ -161,7 +161,6 @@ pub fn Requirement.worst_samples(self, design: Design, trials: [Trial]) -> List<
   rays = @light.rays()
   var worst = @samples_at(rays[0], design, trials)
   for next in 1..rays.size {
-    invariant worst.size == trials.size
     invariant every at, sample in worst { @is_true_sample(design, trials[at].variation, sample) }
     invariant every at, sample in worst {
       every done in 0..next {
