@@ -22,3 +22,12 @@
    verdict, and never crashes the quoting program.
 
 ## Other rules
+- One problem refuses the whole call. There are no partial reports.
+- A wavelength outside the measured points of a material that's in use is refused.
+- An error that's larger than its layer's thickness is refused, whether it's the layer's or shared.
+- A report is refused if it has no requirements, or one that has no samples or limits of 0 to 1.
+- A spectrum of no wavelengths or angles is empty. Bare glass and layers of no thickness are allowed.
+- A lower limit of 0 or an upper one of 1 is no limit, and no margin is measured to it.
+- If samples tie, the verdict names the first angle and then the first wavelength, as they were
+  listed. It prefers the design to a variation, and a thinner variation to a thicker one.
+- If a verdict's errors tie, layers come before materials, each in the design's order.
