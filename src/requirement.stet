@@ -1,5 +1,7 @@
 // A customer's limits on reflection, and where a design comes closest to them.
 
+part proofs/requirement
+
 import ./design { Design }
 import ./light { Light, LitDesign, Ray }
 import ./problem { Problem }
@@ -111,23 +113,6 @@ pub spec fn Requirement.is_met(self, design: Design, variation: Variation) -> Bo
         <= @max_reflectance
     }
   }
-}
-
-pub proof fn margin_means_met(
-  requirement: Requirement,
-  design: Design,
-  variation: Variation,
-  margin: F64,
-) {
-  require requirement.is_valid()
-  claim if margin >= 1e-9 and requirement.always_leaves(design, variation, margin) {
-    requirement.is_met(design, variation)
-  }
-}
-
-pub proof fn leaves_less(requirement: Requirement, design: Design, sample: Sample, less: F64) {
-  require requirement.always_leaves(design, sample.variation, sample.margin), less <= sample.margin
-  claim requirement.always_leaves(design, sample.variation, less)
 }
 
 fn Requirement.samples_at(self, ray: Ray, design: Design, trials: [Trial]) -> List<Sample>
