@@ -13,7 +13,21 @@ namespace reference {
 using Real = long double;
 using Complex = std::complex<Real>;
 
-// Every material has to have a constant index.
+// Returns NaN, which is near nothing, outside the measured points.
+inline Real index_at(const coating_Dispersion& dispersion, Real wavelength) {
+  if (dispersion.kind == coating_Dispersion_constant) return dispersion.constant;
+
+  const auto points = coating::items(dispersion.measured);
+  for (size_t at = 1; at < points.size(); at++) {
+    const Real past = wavelength - points[at - 1].wavelength_nm;
+    const Real left = points[at].wavelength_nm - wavelength;
+    if (past < 0 || left < 0) continue;
+    return (left * points[at - 1].index + past * points[at].index) / (past + left);
+  }
+
+  return NAN;
+}
+
 inline double reflectance(const coating_Design& design, coating_Ray ray) {
   if (ray.polarization == coating_Polarization_unpolarized) {
     coating_Ray s = ray, p = ray;
@@ -23,7 +37,8 @@ inline double reflectance(const coating_Design& design, coating_Ray ray) {
   }
 
   const Real pi = std::numbers::pi_v<Real>;
-  auto index = [&](int64_t at) -> Real { return design.materials.data[at].index.constant; };
+  const auto materials = coating::items(design.materials);
+  auto index = [&](int64_t at) { return index_at(materials[at].index, ray.wavelength_nm); };
   const Real snell = index(design.incident_medium) * std::sin(ray.angle_deg * pi / 180);
   auto cosine = [&](Real n) { return std::sqrt(Complex(1 - snell * snell / (n * n))); };
 

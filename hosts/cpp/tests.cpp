@@ -1,6 +1,7 @@
 // Tests the built library as a C++ program sees it.
 #include <cstdio>
 #include <cstdlib>
+#include <list>
 #include <map>
 #include <random>
 #include <set>
@@ -24,58 +25,103 @@ using coating::lend;
 
 bool is_near(double a, double b) { return std::abs(a - b) <= 1e-11; }
 
-// A design and some light, made up from a seed. Any material may be the incident medium, so many
-// of these have films or a substrate beyond the critical angle.
-struct Job {
-  std::vector<coating_Material> materials;
-  std::vector<coating_Layer> layers;
+struct Random : std::mt19937 {
+  using std::mt19937::mt19937;
+
+  double between(double low, double high) { return low + (high - low) * (*this)() / 0x1p32; }
+  size_t below(size_t count) { return (*this)() % count; }
+};
+
+// Owns the lists of some made-up light.
+struct Band {
   std::vector<double> wavelengths, angles;
   coating_Polarization polarization;
 
-  Job(unsigned seed, size_t layer_count, size_t wavelength_count, size_t angle_count)
-      : materials(5), layers(layer_count), wavelengths(wavelength_count), angles(angle_count) {
-    std::mt19937 random(seed);
-    auto between = [&](double low, double high) { return low + (high - low) * random() / 0x1p32; };
+  static Band draw(Random& random, size_t wavelength_count, size_t angle_count) {
+    std::vector<double> wavelengths(wavelength_count), angles(angle_count);
+    for (auto& wavelength : wavelengths) wavelength = random.between(350, 1600);
+    for (auto& angle : angles) angle = random.between(0, 89.9);
+    return {wavelengths, angles, coating_Polarization(random.below(3))};
+  }
 
+  coating_Light light() const { return {lend(wavelengths), lend(angles), polarization}; }
+};
+
+// A design and some light, made up from a seed. Any material may be the incident medium, so many
+// of these have films or a substrate beyond the critical angle.
+struct Job {
+  Random random;
+  std::vector<coating_Material> materials;
+  std::list<std::vector<coating_IndexPoint>> measurements;
+  int64_t incident_medium = 0, substrate = 1;
+  std::vector<coating_Layer> layers;
+  Band band;
+
+  Job(unsigned seed, size_t layer_count, size_t wavelength_count, size_t angle_count)
+      : random(seed), materials(5), layers(layer_count) {
     for (auto& material : materials) {
-      material.index.constant = between(1.0, 2.6);
-      material.shared_error = {.nm = between(0, 2), .fraction = between(0, 0.03)};
+      material.index.constant = random.between(1.0, 2.6);
+      material.shared_error = {.nm = random.between(0, 2), .fraction = random.between(0, 0.03)};
     }
 
     for (auto& layer : layers) {
-      layer.material = random() % materials.size();
-      layer.thickness_nm = between(10, 300);
-      layer.error = {.nm = between(0, 4), .fraction = between(0, 0.05)};
+      layer.material = random.below(materials.size());
+      layer.thickness_nm = random.between(10, 300);
+      layer.error = {.nm = random.between(0, 4), .fraction = random.between(0, 0.05)};
     }
 
-    for (auto& wavelength : wavelengths) wavelength = between(350, 1600);
-    for (auto& angle : angles) angle = between(0, 89.9);
-    polarization = random() % 3;
+    band = Band::draw(random, wavelength_count, angle_count);
+  }
+
+  // Gives most materials unevenly spaced measurements, and draws the two outer media again.
+  void mix_materials() {
+    for (auto& material : materials) {
+      if (random.below(4) == 0) continue;
+
+      auto& points = measurements.emplace_back();
+      for (double nm = 350; nm < 1600; nm += random.between(10, 700)) {
+        points.push_back({nm, random.between(1.0, 2.6)});
+      }
+
+      points.push_back({1600, random.between(1.0, 2.6)});
+      material.index = {.kind = coating_Dispersion_measured, .measured = lend(points)};
+    }
+
+    incident_medium = random.below(materials.size());
+    substrate = random.below(materials.size());
   }
 
   coating_Design design() const {
-    return {
-        .materials = lend(materials), .incident_medium = 0, .substrate = 1, .layers = lend(layers)};
+    return {lend(materials), incident_medium, substrate, lend(layers)};
   }
 
-  coating_Light light() const {
-    return {.wavelengths_nm = lend(wavelengths),
-            .angles_deg = lend(angles),
-            .polarization = polarization};
-  }
+  coating_Light light() const { return band.light(); }
 };
+
+void check_spectrum(const Job& job) {
+  const auto points = coating::spectrum(job.design(), job.light());
+  CHECK(points->size == job.band.wavelengths.size() * job.band.angles.size());
+
+  const coating_Point* point = points->data;
+  for (double angle : job.band.angles) {
+    for (double wavelength : job.band.wavelengths) {
+      CHECK(point->ray.wavelength_nm == wavelength && point->ray.angle_deg == angle);
+      CHECK(point->ray.polarization == job.band.polarization);
+
+      const double expected = reference::reflectance(job.design(), point->ray);
+      CHECK(is_near(point->reflectance, expected));
+      CHECK(is_near(point->transmittance, 1 - expected));
+      point++;
+    }
+  }
+}
 
 void spectra_match_the_reference() {
   for (unsigned seed = 0; seed < 1000; seed++) {
-    const Job job(seed, seed % 40, 5, 4);
-    const auto points = coating::spectrum(job.design(), job.light());
-    CHECK(points->size == 20);
-
-    for (const auto& point : items(*points)) {
-      const double expected = reference::reflectance(job.design(), point.ray);
-      CHECK(is_near(point.reflectance, expected));
-      CHECK(is_near(point.transmittance, 1 - expected));
-    }
+    Job job(seed, seed % 40, 5, 4);
+    check_spectrum(job);
+    job.mix_materials();
+    check_spectrum(job);
   }
 }
 
@@ -88,6 +134,10 @@ SourceKey key_of(coating_Source source) {
 // Returns the design's least margin by the reference, which the sample has to have found.
 double check_is_worst(const coating_Sample& sample, const coating_Design& design,
                       const coating_Requirement& requirement) {
+  CHECK(std::ranges::count(items(requirement.light.wavelengths_nm), sample.ray.wavelength_nm) > 0);
+  CHECK(std::ranges::count(items(requirement.light.angles_deg), sample.ray.angle_deg) > 0);
+  CHECK(sample.ray.polarization == requirement.light.polarization);
+
   const double least = reference::least_margin(design, requirement);
   CHECK(is_near(sample.reflectance, reference::reflectance(design, sample.ray)));
   CHECK(sample.margin == reference::margin(requirement, sample.reflectance));
@@ -134,16 +184,18 @@ std::map<SourceKey, double> check_verdict(const coating_Verdict& verdict, const 
   return shares;
 }
 
-// Returns the statuses that came up.
-std::set<coating_Status> check_report(const Job& job) {
+// Returns the statuses that came up, of an upper limit, a lower limit and a pair of limits.
+std::set<coating_Status> check_report(const Job& job, const Band& dark, const Band& bright,
+                                      const Band& gray) {
   // The first two limits are just clear of the design, where the errors decide the verdict.
-  const coating_Requirement darkest = {job.light(), 0, 0}, brightest = {job.light(), 1, 1};
+  const coating_Requirement darkest = {dark.light(), 0, 0}, brightest = {bright.light(), 1, 1};
   const double most = -reference::least_margin(job.design(), darkest);
   const double least = 1 + reference::least_margin(job.design(), brightest);
   const std::vector<coating_Requirement> requirements = {
-      {job.light(), 0, std::min(most + 0.01, 0.999)},
-      {job.light(), least * 0.8, 1},
-      {job.light(), 0.02, 0.6},
+      {dark.light(), 0, std::min(most + 0.01, 0.999)},
+      // Two media of one material reflect nothing, and limits of 0 to 1 would be refused.
+      {bright.light(), least > 0 ? least * 0.8 : 0.01, 1},
+      {gray.light(), 0.02, 0.6},
   };
 
   const auto report = coating::assess(job.design(), requirements);
@@ -177,10 +229,26 @@ std::set<coating_Status> check_report(const Job& job) {
 void reports_match_the_reference() {
   std::set<coating_Status> statuses;
   for (unsigned seed = 0; seed < 300; seed++) {
-    statuses.merge(check_report(Job(seed, seed % 13, 3, 2)));
+    const Job job(seed, seed % 13, 3, 2);
+    statuses.merge(check_report(job, job.band, job.band, job.band));
   }
 
   CHECK(statuses.size() == 3);
+}
+
+void reports_on_measured_materials_in_several_bands_match_the_reference() {
+  std::set<coating_Status> statuses;
+  int passes = 0;
+  for (unsigned seed = 0; seed < 600; seed++) {
+    Job job(seed, seed % 13, 3, 2);
+    job.mix_materials();
+    const Band bright = Band::draw(job.random, 2, 3), gray = Band::draw(job.random, 1, 1);
+    auto found = check_report(job, job.band, bright, gray);
+    passes += found == std::set<coating_Status>{coating_Status_enough_margin};
+    statuses.merge(found);
+  }
+
+  CHECK(statuses.size() == 3 && passes > 0);
 }
 
 // This would take minutes if each variation multiplied the whole stack again.
@@ -217,21 +285,23 @@ void a_thousand_faint_layers_are_assessed() {
 void a_thousand_strong_layers_are_assessed() {
   Job job(3, 1000, 400, 5);
   job.materials[0].index.constant = 1;
-  job.polarization = coating_Polarization_unpolarized;
+  job.band.polarization = coating_Polarization_unpolarized;
   check_thousand_layers(job);
 }
 
 void threads_can_share_a_design() {
   const Job job(1, 10, 20, 3);
   std::vector<std::jthread> threads;
-  for (int count = 0; count < 4; count++) threads.emplace_back([&] { check_report(job); });
+  for (int count = 0; count < 4; count++) {
+    threads.emplace_back([&] { check_report(job, job.band, job.band, job.band); });
+  }
 }
 
 void a_refusal_is_an_exception_that_says_why() {
   const std::vector<coating_IndexPoint> visible = {{400, 1.47}, {700, 1.45}};
   Job job(0, 0, 0, 1);
   job.materials[1].index = {.kind = coating_Dispersion_measured, .measured = lend(visible)};
-  job.wavelengths = {550, 1064};
+  job.band.wavelengths = {550, 1064};
 
   try {
     coating::spectrum(job.design(), job.light());
@@ -245,13 +315,13 @@ void a_refusal_is_an_exception_that_says_why() {
 
 void an_unknown_polarization_does_not_abort() {
   Job job(0, 1, 1, 1);
-  job.polarization = 7;
+  job.band.polarization = 7;
 
   try {
     coating::spectrum(job.design(), job.light());
     CHECK(false);
   } catch (const std::runtime_error&) {
-    job.polarization = coating_Polarization_s;
+    job.band.polarization = coating_Polarization_s;
     CHECK(coating::spectrum(job.design(), job.light())->size == 1);
   }
 }
@@ -261,6 +331,7 @@ void an_unknown_polarization_does_not_abort() {
 int main() {
   spectra_match_the_reference();
   reports_match_the_reference();
+  reports_on_measured_materials_in_several_bands_match_the_reference();
   a_thousand_faint_layers_are_assessed();
   a_thousand_strong_layers_are_assessed();
   threads_can_share_a_design();
