@@ -85,6 +85,19 @@ test "each requirement gets its own verdict, and any one of them can sink the de
     == [(:enough_margin, 500.0), (:fails_as_designed, 600.0), (:enough_margin, 500.0)]
 }
 
+test "a layer that the light can't see doesn't outrank the one that spoils the batch" {
+  // The fluoride is a half wave at 552 nm, where it fails as designed and its error only helps.
+  var design = on_glass([layer(fluoride, 200.0), layer(glass, F64(each(90..110)))])
+  design.layers[0].error.nm = 10.0
+  design.layers[1].error.nm = 7.0
+  green = Requirement { light: head_on([552.0]), max_reflectance: 0.03 }
+  infrared = Requirement { light: head_on([1104.0]), max_reflectance: 0.0142 }
+
+  worst = assess(design, [green, infrared]).ranking[0]
+  expect (worst.requirement, worst.sensitivity.source) == (1, :layer(0))
+  expect worst.sensitivity.share_of_margin > 1.0
+}
+
 test "nothing passes for lack of anything to test" {
   expect assess(on_glass([]), []) fails :no_requirements
 

@@ -1,5 +1,6 @@
 // Measures how much of the margin each error uses, and ranks the errors.
 
+import ./light { tolerance }
 import ./requirement { Sample }
 import ./variation { Source }
 
@@ -12,7 +13,7 @@ pub data Sensitivity {
   // The design's margin less the smaller of those two. It's negative if both ends help.
   margin_used: F64,
   // That as a fraction of the design's margin, so over 1 is a failure. It's 0 if the error does no
-  // harm, and otherwise infinite if the design had no margin to use.
+  // harm. With no margin to use, it's 0 for harm under the tolerance, and otherwise infinite.
   share_of_margin: F64,
 }
 
@@ -27,7 +28,11 @@ pub fn Sensitivity.new(
 }
 
 fn share(used: F64, margin: F64) -> F64 {
-  if used <= 0.0 { 0.0 } else if margin <= 0.0 { F64.infinity() } else { used / margin }
+  if used <= 0.0 { return 0.0 }
+  if margin > 0.0 { return used / margin }
+
+  // Rounding alone mustn't put a harmless error at the top of the ranking.
+  if used < tolerance { 0.0 } else { F64.infinity() }
 }
 
 pub spec fn is_ranked(sensitivities: [Sensitivity]) -> Bool {

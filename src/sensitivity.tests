@@ -23,9 +23,15 @@ test "a harmless error has no share, even of no margin" {
   expect used_and_share(0.0, 0.0, 0.0) == (0.0, 0.0)
 }
 
-test "any harm to a design with no margin is an infinite share" {
+test "real harm to a design with no margin is an infinite share" {
   expect used_and_share(0.0, 0.125, -0.125) == (0.125, F64.infinity())
   expect used_and_share(-0.25, -0.5, 0.0) == (0.25, F64.infinity())
+}
+
+test "harm that may be rounding isn't an infinite share" {
+  expect used_and_share(0.0, 0.0, -0.9e-9) == (0.9e-9, 0.0)
+  expect used_and_share(0.0, 0.0, -1e-9) == (1e-9, F64.infinity())
+  expect used_and_share(1e-10, 1e-10, 0.0) == (1e-10, 1.0)
 }
 
 test "the worst error is first, and ties keep their order" {
