@@ -87,10 +87,41 @@ fn Wave.split_by(self, stack: Matrix) -> Split {
   Split { reflectance: reflected / incoming, transmittance: transmitted / incoming }
 }
 
+// The plain version of a passage, which keeps nothing and knows nothing of changes. The films are
+// multiplied from each end as far as the seam, whose position only affects the rounding.
+pub spec fn Wave.split_through(self, films: [Film], seam: Int) -> Split {
+  require 0 <= seam <= films.size
+
+  @split_by(@from_front(films[..seam]).times(@from_back(films[seam..])))
+}
+
+spec fn Wave.from_front(self, films: [Film]) -> Matrix {
+  last = films.last() else return identity
+  @from_front(films[..films.size - 1]).times(@matrix(last))
+}
+
+spec fn Wave.from_back(self, films: [Film]) -> Matrix {
+  first = films.first() else return identity
+  @matrix(first).times(@from_back(films[1..]))
+}
+
 // New thicknesses for a run of neighboring films. An empty one changes nothing.
 pub data Change { first: Size = 0, thicknesses_nm: List<F64> = [] }
 
 pub fn Change.end(self) -> Int { @first + @thicknesses_nm.size }
+
+pub spec fn Change.thickness_at(self, at: Int, before_nm: F64) -> F64 {
+  if @first <= at < @first + @thicknesses_nm.size {
+    @thicknesses_nm[at - @first]
+  } else {
+    before_nm
+  }
+}
+
+pub spec fn Change.applied_to(self, films: [Film]) -> [Film] {
+  range_list(0, films.size)
+    .map(at => Film { ..films[at], thickness_nm: @thickness_at(at, films[at].thickness_nm) })
+}
 
 // Returns the shortest run that has all the differences.
 pub fn Change.between(before: [F64], after: [F64]) -> Change {
@@ -109,15 +140,17 @@ pub fn Change.between(before: [F64], after: [F64]) -> Change {
 // A wave's way through a stack. It keeps the product of the matrices on each side of every
 // interface, so that trying a change costs only as much as the films in it.
 pub type Passage {
-  wave: Wave,
+  pub readonly wave: Wave,
   pub readonly films: List<Film>,
   in_front: List<Matrix>,
   behind: List<Matrix>,
 } where in_front.size == films.size + 1 and behind.size == films.size + 1
+  claim every at, product in @in_front { identical(product, @wave.from_front(@films[..at])) }
+  claim every at, product in @behind { identical(product, @wave.from_back(@films[at..])) }
 
 // The films are in the order that the wave meets them.
 pub fn Passage.new(wave: Wave, films: [Film]) -> Passage {
-  claim result.films.size == films.size
+  claim identical(result.wave, wave) and identical(result.films[..], films)
 
   matrices = films.map(film => wave.matrix(film))
   var in_front = List.filled(films.size + 1, identity), behind = in_front
@@ -128,9 +161,16 @@ pub fn Passage.new(wave: Wave, films: [Film]) -> Passage {
 
 pub fn Passage.split(self, change: Change) -> Split {
   proved require change.end() <= @films.size
+  claim identical(result, @wave.split_through(change.applied_to(@films), change.end()))
+
+  spec changed = change.applied_to(@films)
+  prove identical(changed[..change.first], @films[..change.first])
+  prove identical(changed[change.end()..], @films[change.end()..])
 
   var stack = @in_front[change.first]
   for at, thickness_nm in change.thicknesses_nm {
+    invariant identical(stack, @wave.from_front(changed[..change.first + at]))
+
     stack = stack.times(@wave.matrix(Film { ..@films[change.first + at], thickness_nm }))
   }
 
