@@ -2,6 +2,7 @@
 
 import ./design { Design }
 import ./dispersion { is_positive }
+import ./model { films_of, split_of_films, wave_of }
 import ./optics { Change, Film, Passage, Plane, Split, Wave }
 import ./problem { Overflow, Problem }
 
@@ -71,12 +72,24 @@ pub fn Light.rays(self) -> List<Ray> fails Problem {
 }
 
 // A design with one ray shining on it, which has a passage for each of the ray's planes.
-pub type LitDesign { ray: Ray, pub readonly layer_count: Size, passages: List<Passage> }
-  claim every passage in @passages { passage.films.size == @layer_count }
+pub type LitDesign {
+  pub readonly design: ProofOnly<Design>,
+  pub readonly ray: Ray,
+  passages: List<Passage>,
+}
+  claim every passage in @passages {
+    identical(passage.films[..], films_of(@design, :as_designed, @ray))
+  }
+  claim @passages.size == @ray.polarization.planes().size
+    and every at, plane in @ray.polarization.planes() {
+      identical(@passages[at].wave, wave_of(@design, plane, @ray))
+    }
 
 pub fn LitDesign.new(design: Design, ray: Ray) -> LitDesign fails Problem {
   proved require design.has_its_materials()
-  claim if succeeds { result.layer_count == design.layers.size }
+  claim if succeeds {
+    identical(result.design, design) and identical(result.ray, ray)
+  }
 
   incident = design.index_of(design.incident_medium, ray.wavelength_nm)
   substrate = design.index_of(design.substrate, ray.wavelength_nm)
@@ -89,18 +102,20 @@ pub fn LitDesign.new(design: Design, ray: Ray) -> LitDesign fails Problem {
     Passage(Wave(plane, ray.wavelength_nm, ray.angle_deg, incident, substrate), films)
   })
 
-  LitDesign { ray, layer_count: films.size, passages }
+  LitDesign { design: proof_only(design), ray, passages }
 }
 
 pub fn LitDesign.split(self, change: Change) -> Split fails Problem {
-  proved require change.end() <= @layer_count
-  claim if succeeds { adds_up(result) }
+  proved require change.end() <= @design.layers.size
+  spec films = change.applied_to(films_of(@design, :as_designed, @ray))
+  spec plain = split_of_films(@design, films, change.end(), @ray)
+  claim if succeeds { identical(result, plain) and adds_up(result) }
 
-  var mean = Split { reflectance: 0.0, transmittance: 0.0 }
-  for passage in @passages {
-    split = passage.split(change)
-    mean.reflectance += split.reflectance / F64(@passages.size)
-    mean.transmittance += split.transmittance / F64(@passages.size)
+  var mean = @passages[0].split(change)
+  if @passages.get(1) is some(second) {
+    split = second.split(change)
+    mean.reflectance = mean.reflectance / 2.0 + split.reflectance / 2.0
+    mean.transmittance = mean.transmittance / 2.0 + split.transmittance / 2.0
   }
 
   // Absurd input, such as an index of 1e200, overflows and gives a NaN.

@@ -90,6 +90,8 @@ fn Wave.split_by(self, stack: Matrix) -> Split {
 // The plain version of a passage, which keeps nothing and knows nothing of changes. The films are
 // multiplied from each end as far as the seam, whose position only affects the rounding.
 pub spec fn Wave.split_through(self, films: [Film], seam: Int) -> Split {
+  opaque
+
   require 0 <= seam <= films.size
 
   @split_by(@from_front(films[..seam]).times(@from_back(films[seam..])))
@@ -129,6 +131,7 @@ pub fn Change.between(before: [F64], after: [F64]) -> Change {
   claim result.end() <= before.size
   claim identical(result.thicknesses_nm[..], after[result.first..result.end()])
   claim every at in 0..after.size { result.first <= at < result.end() or before[at] == after[at] }
+  claim result.end() == 0 or before[result.end() - 1] != after[result.end() - 1]
 
   // The end moves first, so that every empty change starts at 0, and rounds the same way.
   var first = 0, end = after.size

@@ -4,8 +4,9 @@ part proofs/requirement
 
 import ./design { Design }
 import ./light { Light, LitDesign, Ray }
+import ./model { reflectance_of }
 import ./problem { Problem }
-import ./variation { Trial, Variation, can_try }
+import ./variation { Trial, Variation, can_try, change_gives_variation }
 
 // At each wavelength and angle of the light, the reflectance has to be within these limits. They're
 // fractions, so 0.005 is 0.5%.
@@ -50,20 +51,6 @@ pub fn Requirement.margin(self, reflectance: F64) -> F64 {
   if @min_reflectance == 0.0 { return under_max }
   if @max_reflectance == 1.0 { return over_min }
   min(over_min, under_max)
-}
-
-// One sample's reflectance, worked out by itself, or NaN if that's refused. The claims are stated
-// in terms of this, so they say nothing of whether the optics are right.
-pub spec fn reflectance_of(design: Design, variation: Variation, ray: Ray) -> F64 {
-  opaque
-  if not design.has_its_materials() { return F64.nan() }
-  calculate_alone(design, variation, ray) else F64.nan()
-}
-
-fn calculate_alone(design: Design, variation: Variation, ray: Ray) -> F64? {
-  proved require design.has_its_materials()
-
-  (LitDesign(design, ray).split(Trial(design, variation).change).reflectance) catch _ { none }
 }
 
 // Whether the sample is of this variation at one of the requirement's rays, with the right numbers.
@@ -126,6 +113,7 @@ fn Requirement.samples_at(self, ray: Ray, design: Design, trials: [Trial]) -> Li
 
   lit = LitDesign(design, ray)
   trials.map(trial => {
+    proof change_gives_variation(design, trial.variation, trial.change, ray)
     reflectance = lit.split(trial.change).reflectance
     Sample { variation: trial.variation, ray, reflectance, margin: @margin(reflectance) }
   })

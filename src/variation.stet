@@ -1,6 +1,10 @@
 // The thickness variations that a design is tested with.
 
+part proofs/variation
+
 import ./design { Design }
+import ./light { Ray }
+import ./model { end_of_moved, films_of, split_of, split_of_films, thickness_of }
 import ./optics { Change }
 
 // One process error: a layer's own, or the one that a material's layers share.
@@ -63,19 +67,33 @@ fn Source.error_nm(self, design: Design, at: Int) -> F64 {
   }
 }
 
+fn Variation.thickness_nm(self, design: Design, at: Int) -> F64 {
+  proved require design.has_its_materials(), 0 <= at < design.layers.size
+  claim identical(result, thickness_of(design, self, at))
+
+  shift = match self {
+    :as_designed => 0.0
+    :thinner(source) => -source.error_nm(design, at)
+    :thicker(source) => source.error_nm(design, at)
+  }
+
+  // A layer that doesn't move keeps every bit of its thickness, even if that's -0.
+  designed = design.layers[at].thickness_nm
+  if shift == 0.0 { designed } else { designed + shift }
+}
+
 pub fn Variation.thicknesses_nm(self, design: Design) -> List<F64> {
   proved require design.has_its_materials()
 
-  var thicknesses = List<F64>()
-  for at, layer in design.layers {
-    thicknesses.push(match self {
-      :as_designed => layer.thickness_nm
-      :thinner(source) => layer.thickness_nm - source.error_nm(design, at)
-      :thicker(source) => layer.thickness_nm + source.error_nm(design, at)
-    })
-  }
+  List.filled_by(design.layers.size, at => @thickness_nm(design, at))
+}
 
-  thicknesses
+// Whether the change gives every layer its thickness in this variation.
+pub spec fn Variation.is_made_by(self, design: Design, change: Change) -> Bool {
+  change.end() == end_of_moved(design, self, design.layers.size)
+    and every at, layer in design.layers {
+      identical(change.thickness_at(at, layer.thickness_nm), thickness_of(design, self, at))
+    }
 }
 
 // A variation with the change that it makes, which is the same for every ray.
@@ -83,16 +101,13 @@ pub data Trial { variation: Variation, change: Change }
 
 pub fn Trial.new(design: Design, variation: Variation) -> Trial {
   proved require design.has_its_materials()
-  claim result.variation == variation and result.change.end() <= design.layers.size
+  claim result.variation == variation and variation.is_made_by(design, result.change)
 
   designed = design.layers.map(layer => layer.thickness_nm)
   Trial { variation, change: Change.between(designed, variation.thicknesses_nm(design)) }
 }
 
 pub spec fn can_try(design: Design, trials: [Trial]) -> Bool {
-  design.has_its_materials() and every trial in trials {
-    trial.change.end() <= design.layers.size
-      and Trial(design, trial.variation) returns _
-      and identical(trial, Trial(design, trial.variation))
-  }
+  design.has_its_materials()
+    and every trial in trials { trial.variation.is_made_by(design, trial.change) }
 }

@@ -26,3 +26,8 @@ test "a shared error moves all of its material's layers together" {
   expect Variation.thinner(:material(titania)).thicknesses_nm(sandwich()) == [13.5, 40.0, 69.5]
   expect Variation.thicker(:material(titania)).thicknesses_nm(sandwich()) == [18.5, 40.0, 90.5]
 }
+
+test "a layer of -0 nm doesn't move" {
+  design = on_glass([layer(fluoride, -0.0)])
+  expect Variation.thicker(:layer(0)).thicknesses_nm(design)[0].bits() == (-0.0).bits()
+}
