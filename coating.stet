@@ -6,10 +6,12 @@ must not panic
 
 import ./src/design { Design }
 import ./src/light { Light, LitDesign, Ray }
+import ./src/model { reflectance_of }
 import ./src/optics { Change }
 import ./src/problem { Problem }
 import ./src/requirement { Requirement }
 import ./src/sensitivity { Risk, rank_overall }
+import ./src/variation { change_gives_variation }
 import ./src/verdict { Verdict, judge, stays_within_limits }
 
 // The fractions of one ray's power that are reflected, and that enter the substrate.
@@ -17,6 +19,16 @@ pub data Point { ray: Ray, reflectance: F64, transmittance: F64 }
 
 // Returns a point for each wavelength at the first angle, then for each at the second, and so on.
 export fn spectrum(design: Design, light: Light) -> List<Point> fails Problem {
+  // There's one point for each wavelength and angle, in order.
+  claim if succeeds { identical(result.map(point => point.ray), light.grid()) }
+
+  // Each has the very reflectance that a report finds for the design with no errors.
+  claim if succeeds {
+    every point in result {
+      identical(point.reflectance, reflectance_of(design, :as_designed, point.ray))
+    }
+  }
+
   // **Light adds up.**
   claim if succeeds {
     every point in result { (point.reflectance + point.transmittance).is_near(1.0, 1e-9) }
@@ -24,6 +36,7 @@ export fn spectrum(design: Design, light: Light) -> List<Point> fails Problem {
 
   design.validate()
   light.rays().map(ray => {
+    proof change_gives_variation(design, :as_designed, Change {}, ray)
     split = LitDesign(design, ray).split(Change {})
     Point { ray, reflectance: split.reflectance, transmittance: split.transmittance }
   })

@@ -43,8 +43,19 @@ pub spec fn Light.has(self, ray: Ray) -> Bool {
     and ray.polarization == @polarization
 }
 
-// Returns all the wavelengths at the first angle, then all at the second, and so on.
+// All the wavelengths at the first angle, then all at the second, and so on.
+pub spec fn Light.grid(self) -> [Ray] {
+  @angles_deg.flat_map(angle_deg => {
+    @wavelengths_nm.map(wavelength_nm => Ray {
+      wavelength_nm,
+      angle_deg,
+      polarization: @polarization,
+    })
+  })
+}
+
 pub fn Light.rays(self) -> List<Ray> fails Problem {
+  claim if succeeds { identical(result[..], @grid()) }
   claim if succeeds { result.size == @wavelengths_nm.size * @angles_deg.size }
   claim if succeeds {
     every ray in result { @has(ray) }
