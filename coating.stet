@@ -10,7 +10,7 @@ import ./src/model { reflectance_of }
 import ./src/optics { Change }
 import ./src/problem { Problem }
 import ./src/requirement { Requirement }
-import ./src/sensitivity { Risk, rank_overall }
+import ./src/sensitivity { Risk, is_ranked, rank_overall }
 import ./src/variation { change_gives_variation }
 import ./src/verdict { Verdict, judge, stays_within_limits }
 
@@ -67,6 +67,13 @@ export fn assess(design: Design, requirements: [Requirement]) -> Report fails Pr
       if result.has_enough_margin or verdict.status == :enough_margin {
         stays_within_limits(design, requirements[at])
       }
+    }
+  }
+
+  // **The worst error comes first,** in each verdict.
+  claim if succeeds {
+    every at, verdict in result.verdicts {
+      verdict.measures_each_error(design, requirements[at]) and is_ranked(verdict.sensitivities)
     }
   }
 

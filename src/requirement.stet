@@ -92,6 +92,16 @@ pub spec fn Requirement.always_leaves(
   }
 }
 
+// Whether the sample is a real one of this variation, and none of its others has less margin.
+pub spec fn Requirement.is_worst_sample(
+  self,
+  design: Design,
+  variation: Variation,
+  sample: Sample,
+) -> Bool {
+  @is_true_sample(design, variation, sample) and @always_leaves(design, variation, sample.margin)
+}
+
 pub spec fn Requirement.is_met(self, design: Design, variation: Variation) -> Bool {
   every angle in @light.angles_deg {
     every wavelength in @light.wavelengths_nm {
@@ -125,10 +135,7 @@ pub fn Requirement.worst_samples(self, design: Design, trials: [Trial]) -> List<
   proved require can_try(design, trials), @is_valid()
   claim if succeeds { result.size == trials.size }
   claim if succeeds {
-    every at, sample in result {
-      @is_true_sample(design, trials[at].variation, sample)
-        and @always_leaves(design, trials[at].variation, sample.margin)
-    }
+    every at, sample in result { @is_worst_sample(design, trials[at].variation, sample) }
   }
 
   rays = @light.rays()

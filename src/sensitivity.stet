@@ -17,12 +17,34 @@ pub data Sensitivity {
   share_of_margin: F64,
 }
 
+// Whether its two numbers follow from its samples, and from the design's own margin.
+pub spec fn Sensitivity.is_measured_from(self, margin: F64) -> Bool {
+  opaque
+  left = if @thinner.margin < @thicker.margin { @thinner.margin } else { @thicker.margin }
+  is_harmless = @margin_used <= 0.0 or (margin <= 0.0 and @margin_used < 1e-9)
+  @margin_used == margin - left
+    and if is_harmless {
+      @share_of_margin == 0.0
+    } else if margin > 0.0 {
+      @share_of_margin == @margin_used / margin
+    } else {
+      @share_of_margin == F64.infinity()
+    }
+}
+
 pub fn Sensitivity.new(
   source: Source,
   margin: F64,
   thinner: Sample,
   thicker: Sample,
 ) -> Sensitivity {
+  claim result.source == source
+    and identical(result.thinner, thinner)
+    and identical(result.thicker, thicker)
+  claim if margin.is_finite() and thinner.margin.is_finite() and thicker.margin.is_finite() {
+    result.is_measured_from(margin)
+  }
+
   margin_used = margin - min(thinner.margin, thicker.margin)
   Sensitivity { source, thinner, thicker, margin_used, share_of_margin: share(margin_used, margin) }
 }

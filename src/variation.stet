@@ -27,6 +27,13 @@ pub spec fn Variation.is_tested(self, design: Design) -> Bool {
   }
 }
 
+// Whether these are all of the design's errors, and each is here just once.
+pub spec fn has_each_error_once(errors: [Source], design: Design) -> Bool {
+  every source: Source {
+    errors.count_of(source) == if source.is_in(design) { 1 } else { 0 }
+  }
+}
+
 // Returns each layer, and then each material that a layer is made of.
 pub fn sources(design: Design) -> List<Source> {
   proved require design.has_its_materials()
@@ -37,6 +44,7 @@ pub fn sources(design: Design) -> List<Source> {
   }
 
   claim every source in result { source.is_in(design) }
+  claim has_each_error_once(result, design)
 
   var found = List.filled_by(design.layers.size, at => Source.layer(at))
   for material in 0..design.materials.size {
@@ -45,6 +53,11 @@ pub fn sources(design: Design) -> List<Source> {
     }
 
     invariant every source in found { source.is_in(design) }
+    invariant every source in found {
+      if source is :material(earlier) { earlier < material }
+    }
+
+    invariant found.all_distinct(source => source)
 
     if design.layers.any(layer => layer.material == material) { found.push(:material(material)) }
   }

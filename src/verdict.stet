@@ -5,7 +5,7 @@ import ./light { tolerance }
 import ./problem { Problem }
 import ./requirement { Requirement, Sample, leaves_less, margin_means_met }
 import ./sensitivity { Sensitivity, is_ranked, rank }
-import ./variation { Source, Trial, Variation, sources }
+import ./variation { Source, Trial, Variation, has_each_error_once, sources }
 
 pub type Status =
   // The design is outside the limits even with no errors.
@@ -34,13 +34,32 @@ fn status_of(designed_margin: F64, worst_margin: F64) -> Status {
 
 // Whether the verdict's two samples are real ones, and no others are worse.
 pub spec fn Verdict.names_the_worst(self, design: Design, requirement: Requirement) -> Bool {
-  requirement.is_true_sample(design, :as_designed, @as_designed)
-    and requirement.always_leaves(design, :as_designed, @as_designed.margin)
+  requirement.is_worst_sample(design, :as_designed, @as_designed)
     and @worst.variation.is_tested(design)
     and requirement.is_true_sample(design, @worst.variation, @worst)
     and every variation: Variation {
       if variation.is_tested(design) { requirement.always_leaves(design, variation, @worst.margin) }
     }
+}
+
+// Whether each error has one sensitivity, with its own worst samples and the margin that they use.
+pub spec fn Verdict.measures_each_error(self, design: Design, requirement: Requirement) -> Bool {
+  has_each_error_once(@sensitivities.map(sensitivity => sensitivity.source), design)
+    and every sensitivity in @sensitivities {
+      is_true_effect(sensitivity, design, requirement, @as_designed.margin)
+    }
+}
+
+spec fn is_true_effect(
+  effect: Sensitivity,
+  design: Design,
+  requirement: Requirement,
+  margin: F64,
+) -> Bool {
+  opaque
+  requirement.is_worst_sample(design, :thinner(effect.source), effect.thinner)
+    and requirement.is_worst_sample(design, :thicker(effect.source), effect.thicker)
+    and effect.is_measured_from(margin)
 }
 
 // What the customer needs, in words that have nothing to do with margins.
@@ -65,6 +84,7 @@ pub fn judge(design: Design, requirement: Requirement) -> Verdict fails Problem 
 
   // **The worst error comes first.**
   claim if succeeds { is_ranked(result.sensitivities) }
+  claim if succeeds { result.measures_each_error(design, requirement) }
 
   errors = sources(design)
   variations = variations_of(errors)
@@ -95,10 +115,16 @@ pub fn judge(design: Design, requirement: Requirement) -> Verdict fails Problem 
     margin_means_met(requirement, design, variation, worst.margin)
   }
 
-  (thinner, thicker) = (samples[1..1 + errors.size], samples[1 + errors.size..])
-  sensitivities = rank(List.filled_by(errors.size, at => {
-    Sensitivity(errors[at], as_designed.margin, thinner[at], thicker[at])
-  }))
+  effects = effects_of(errors, samples)
+  prove every at, effect in effects {
+    is_true_effect(effect, design, requirement, as_designed.margin)
+  } by {
+    prove requirement.is_worst_sample(design, :thinner(errors[at]), samples[1 + at])
+    prove requirement.is_worst_sample(design, :thicker(errors[at]), samples[1 + errors.size + at])
+  }
+
+  sensitivities = rank(effects)
+  proof permutation_map(sensitivities, effects, sensitivity => sensitivity.source)
 
   Verdict { status: status_of(as_designed.margin, worst.margin), as_designed, worst, sensitivities }
 }
@@ -120,6 +146,23 @@ fn variations_of(errors: [Source]) -> List<Variation> {
   [Variation.as_designed]
     + errors.map(source => Variation.thinner(source))
     + errors.map(source => Variation.thicker(source))
+}
+
+// The samples are in the order of `variations_of`.
+fn effects_of(errors: [Source], samples: [Sample]) -> List<Sensitivity> {
+  proved require samples.size == 1 + 2 * errors.size,
+    every sample in samples { sample.margin.is_finite() }
+  claim identical(result.map(effect => effect.source), errors)
+  claim every at, effect in result {
+    identical(effect.thinner, samples[1 + at])
+      and identical(effect.thicker, samples[1 + errors.size + at])
+      and effect.is_measured_from(samples[0].margin)
+  }
+
+  (thinner, thicker) = (samples[1..1 + errors.size], samples[1 + errors.size..])
+  List.filled_by(errors.size, at => {
+    Sensitivity(errors[at], samples[0].margin, thinner[at], thicker[at])
+  })
 }
 
 fn worst_of(samples: [Sample]) -> Sample {
