@@ -9,10 +9,11 @@ import ./src/light { Light, LitDesign, Ray }
 import ./src/model { reflectance_of }
 import ./src/optics { Change }
 import ./src/problem { Problem }
+import ./src/report { Report }
 import ./src/requirement { Requirement }
-import ./src/sensitivity { Risk, is_ranked, rank_overall }
+import ./src/sensitivity { is_ranked, is_ranked_overall }
 import ./src/variation { change_gives_variation }
-import ./src/verdict { Verdict, judge, stays_within_limits }
+import ./src/verdict { judge, stays_within_limits }
 
 // The fractions of one ray's power that are reflected, and that enter the substrate.
 pub data Point { ray: Ray, reflectance: F64, transmittance: F64 }
@@ -42,16 +43,6 @@ export fn spectrum(design: Design, light: Light) -> List<Point> fails Problem {
   })
 }
 
-pub data Report {
-  // Whether every verdict is enough_margin.
-  has_enough_margin: Bool,
-  // One for each requirement, in the same order.
-  verdicts: List<Verdict>,
-  // Each error once, with the requirement of whose margin it uses the largest share. The largest
-  // share is first.
-  ranking: List<Risk>,
-}
-
 // Judges the design against each requirement, as designed and then with one error at a time: each
 // layer's own and each material's shared one, both thinner and thicker.
 export fn assess(design: Design, requirements: [Requirement]) -> Report fails Problem {
@@ -77,22 +68,19 @@ export fn assess(design: Design, requirements: [Requirement]) -> Report fails Pr
     }
   }
 
+  // It does so overall too, where each error is ranked once, by its largest share of any margin.
+  claim if succeeds {
+    result.ranks_each_error_once(design)
+      and result.has_largest_risks()
+      and is_ranked_overall(result.ranking)
+  }
+
   design.validate()
   if requirements.is_empty() { fail :no_requirements }
   for at, requirement in requirements { requirement.validate(at) }
 
   verdicts = requirements.map(requirement => judge(design, requirement))
-  has_enough_margin = verdicts.all(verdict => verdict.status == :enough_margin)
-  Report { has_enough_margin, ranking: rank_overall(risks_in(verdicts)), verdicts }
-}
-
-fn risks_in(verdicts: [Verdict]) -> List<Risk> {
-  var risks = List<Risk>()
-  for requirement, verdict in verdicts {
-    for sensitivity in verdict.sensitivities { risks.push(Risk { requirement, sensitivity }) }
-  }
-
-  risks
+  Report(verdicts, proof_only(design))
 }
 
 // Says what's wrong in words, for a person to read.

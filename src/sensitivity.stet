@@ -20,6 +20,9 @@ pub data Sensitivity {
 // Whether its two numbers follow from its samples, and from the design's own margin.
 pub spec fn Sensitivity.is_measured_from(self, margin: F64) -> Bool {
   opaque
+
+  claim if result { @is_comparable() }
+
   left = if @thinner.margin < @thicker.margin { @thinner.margin } else { @thicker.margin }
   is_harmless = @margin_used <= 0.0 or (margin <= 0.0 and @margin_used < 1e-9)
   @margin_used == margin - left
@@ -30,6 +33,10 @@ pub spec fn Sensitivity.is_measured_from(self, margin: F64) -> Bool {
     } else {
       @share_of_margin == F64.infinity()
     }
+}
+
+pub spec fn Sensitivity.is_comparable(self) -> Bool {
+  not @margin_used.is_nan() and not @share_of_margin.is_nan()
 }
 
 pub fn Sensitivity.new(
@@ -73,14 +80,55 @@ pub fn rank(sensitivities: [Sensitivity]) -> List<Sensitivity> {
 // An error's effect on the requirement at this position.
 pub data Risk { requirement: Int, sensitivity: Sensitivity }
 
+pub spec fn Sensitivity.is_as_risky_as(self, other: Sensitivity) -> Bool {
+  @share_of_margin > other.share_of_margin
+    or (@share_of_margin == other.share_of_margin and @margin_used >= other.margin_used)
+}
+
+pub spec fn is_ranked_overall(risks: [Risk]) -> Bool {
+  every at, later in risks {
+    every earlier in 0..at { risks[earlier].sensitivity.is_as_risky_as(later.sensitivity) }
+  }
+}
+
+// Whether the ranking has this error, with at least this much risk.
+pub spec fn covers(ranking: [Risk], effect: Sensitivity) -> Bool {
+  any risk in ranking {
+    risk.sensitivity.source == effect.source and risk.sensitivity.is_as_risky_as(effect)
+  }
+}
+
 // Keeps each error's largest risk, and puts the largest of those first. It compares shares, since a
 // loss that's nothing to a beam splitter can ruin an antireflection band.
 pub fn rank_overall(risks: [Risk]) -> List<Risk> {
+  proved require every risk in risks { risk.sensitivity.is_comparable() }
+  claim is_ranked_overall(result) and result.all_distinct(risk => risk.sensitivity.source)
+  claim every kept in result {
+    any risk in risks { identical(risk, kept) }
+  }
+
+  claim every risk in risks { covers(result, risk.sensitivity) }
+
   sorted =
     risks.sorted_by(risk => (-risk.sensitivity.share_of_margin, -risk.sensitivity.margin_used))
 
+  prove is_permutation(sorted, risks)
+  prove every risk in sorted { risk.sensitivity.is_comparable() }
+  prove is_ranked_overall(sorted)
+
   var ranking = List<Risk>(), seen = Set<Source>()
-  for risk in sorted {
+  for at, risk in sorted {
+    invariant is_ranked_overall(ranking) and ranking.all_distinct(kept => kept.sensitivity.source)
+    invariant every kept in ranking {
+      any done in 0..at { identical(sorted[done], kept) }
+    }
+
+    invariant every source: Source {
+      seen.has(source) == any kept in ranking { kept.sensitivity.source == source }
+    }
+
+    invariant every done in 0..at { covers(ranking, sorted[done].sensitivity) }
+
     if seen.has(risk.sensitivity.source) { continue }
     seen.add(risk.sensitivity.source)
     ranking.push(risk)

@@ -42,12 +42,15 @@ pub spec fn Verdict.names_the_worst(self, design: Design, requirement: Requireme
     }
 }
 
+pub spec fn Verdict.errors(self) -> [Source] {
+  @sensitivities.map(sensitivity => sensitivity.source)
+}
+
 // Whether each error has one sensitivity, with its own worst samples and the margin that they use.
 pub spec fn Verdict.measures_each_error(self, design: Design, requirement: Requirement) -> Bool {
-  has_each_error_once(@sensitivities.map(sensitivity => sensitivity.source), design)
-    and every sensitivity in @sensitivities {
-      is_true_effect(sensitivity, design, requirement, @as_designed.margin)
-    }
+  has_each_error_once(@errors(), design) and every sensitivity in @sensitivities {
+    is_true_effect(sensitivity, design, requirement, @as_designed.margin)
+  }
 }
 
 spec fn is_true_effect(
@@ -57,6 +60,9 @@ spec fn is_true_effect(
   margin: F64,
 ) -> Bool {
   opaque
+
+  claim if result { effect.is_comparable() }
+
   requirement.is_worst_sample(design, :thinner(effect.source), effect.thinner)
     and requirement.is_worst_sample(design, :thicker(effect.source), effect.thicker)
     and effect.is_measured_from(margin)
