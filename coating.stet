@@ -13,7 +13,7 @@ import ./src/report { Report }
 import ./src/requirement { Requirement }
 import ./src/sensitivity { is_ranked, is_ranked_overall }
 import ./src/variation { change_gives_variation }
-import ./src/verdict { judge, stays_within_limits }
+import ./src/verdict { deserved_status, judge, stays_within_limits }
 
 // The fractions of one ray's power that are reflected, and that enter the substrate.
 pub data Point { ray: Ray, reflectance: F64, transmittance: F64 }
@@ -59,6 +59,17 @@ export fn assess(design: Design, requirements: [Requirement]) -> Report fails Pr
         stays_within_limits(design, requirements[at])
       }
     }
+  }
+
+  // Nor is a good design turned down.
+  claim if succeeds {
+    every at, verdict in result.verdicts {
+      verdict.status == deserved_status(design, requirements[at])
+    }
+  }
+
+  claim if succeeds {
+    result.has_enough_margin == result.verdicts.all(verdict => verdict.status == :enough_margin)
   }
 
   // **The worst error comes first,** in each verdict.

@@ -38,8 +38,8 @@ pub fn Light.ray(self, wavelength_nm: F64, angle_deg: F64) -> Ray {
 }
 
 pub spec fn Light.has(self, ray: Ray) -> Bool {
-  @wavelengths_nm.has(ray.wavelength_nm)
-    and @angles_deg.has(ray.angle_deg)
+  @wavelengths_nm.any(nm => identical(nm, ray.wavelength_nm))
+    and @angles_deg.any(degrees => identical(degrees, ray.angle_deg))
     and ray.polarization == @polarization
 }
 

@@ -64,6 +64,8 @@ pub spec fn films_of(design: Design, variation: Variation, ray: Ray) -> [Film] {
 }
 
 pub spec fn split_of_films(design: Design, films: [Film], seam: Int, ray: Ray) -> Split {
+  opaque
+
   require 0 <= seam <= films.size
 
   s = wave_of(design, :s, ray).split_through(films, seam)

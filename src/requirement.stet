@@ -28,7 +28,9 @@ pub data Sample {
 }
 
 pub spec fn Requirement.is_valid(self) -> Bool {
-  0.0 <= @min_reflectance <= @max_reflectance <= 1.0 and not @light.is_empty()
+  0.0 <= @min_reflectance <= @max_reflectance <= 1.0
+    and (@min_reflectance > 0.0 or @max_reflectance < 1.0)
+    and not @light.is_empty()
 }
 
 // A requirement that no design could fail is refused, since it's likely to be a slip, such as 1 for
@@ -43,8 +45,17 @@ pub fn Requirement.validate(self, position: Int) fails Problem {
 
 // No error can take a reflectance past 0 or 1, so being near those doesn't count.
 pub fn Requirement.margin(self, reflectance: F64) -> F64 {
-  claim if 0.0 <= reflectance <= 1.0 and result >= 1e-9 and @is_valid() {
-    @min_reflectance <= reflectance <= @max_reflectance
+  spec is_sensible = 0.0 <= reflectance <= 1.0 and @is_valid()
+  claim if is_sensible {
+    (result >= 0.0) == (@min_reflectance <= reflectance <= @max_reflectance)
+  }
+
+  claim if is_sensible { result.is_finite() }
+  claim if is_sensible {
+    result == min(
+      if @min_reflectance > 0.0 { reflectance - @min_reflectance } else { F64.infinity() },
+      if @max_reflectance < 1.0 { @max_reflectance - reflectance } else { F64.infinity() },
+    )
   }
 
   (over_min, under_max) = (reflectance - @min_reflectance, @max_reflectance - reflectance)
@@ -99,6 +110,10 @@ pub spec fn Requirement.is_worst_sample(
   variation: Variation,
   sample: Sample,
 ) -> Bool {
+  opaque
+
+  claim if result { sample.variation == variation and sample.margin.is_finite() }
+
   @is_true_sample(design, variation, sample) and @always_leaves(design, variation, sample.margin)
 }
 

@@ -52,6 +52,12 @@ pub fn Sensitivity.new(
     result.is_measured_from(margin)
   }
 
+  // An error that takes a design past its limit never looks like one that leaves some margin.
+  spec is_failure = thinner.margin < 0.0 or thicker.margin < 0.0
+  claim if 0.0 < margin <= 1.0 and -1.0 <= thinner.margin <= 1.0 and -1.0 <= thicker.margin <= 1.0 {
+    if is_failure { result.share_of_margin >= 1.0 } else { result.share_of_margin <= 1.0 }
+  }
+
   margin_used = margin - min(thinner.margin, thicker.margin)
   Sensitivity { source, thinner, thicker, margin_used, share_of_margin: share(margin_used, margin) }
 }

@@ -103,6 +103,10 @@ pub fn Variation.thicknesses_nm(self, design: Design) -> List<F64> {
 
 // Whether the change gives every layer its thickness in this variation.
 pub spec fn Variation.is_made_by(self, design: Design, change: Change) -> Bool {
+  opaque
+
+  claim if result { change.end() <= design.layers.size }
+
   change.end() == end_of_moved(design, self, design.layers.size)
     and every at, layer in design.layers {
       identical(change.thickness_at(at, layer.thickness_nm), thickness_of(design, self, at))

@@ -1,9 +1,11 @@
 // Decides whether a design has enough margin for one requirement.
 
+part proofs/verdict
+
 import ./design { Design }
 import ./light { tolerance }
 import ./problem { Problem }
-import ./requirement { Requirement, Sample, leaves_less, margin_means_met }
+import ./requirement { Requirement, Sample, leaves_less, margin_means_met, worst_sample_decides }
 import ./sensitivity { Sensitivity, is_ranked, rank }
 import ./variation { Source, Trial, Variation, has_each_error_once, sources }
 
@@ -34,6 +36,7 @@ fn status_of(designed_margin: F64, worst_margin: F64) -> Status {
 
 // Whether the verdict's two samples are real ones, and no others are worse.
 pub spec fn Verdict.names_the_worst(self, design: Design, requirement: Requirement) -> Bool {
+  opaque
   requirement.is_worst_sample(design, :as_designed, @as_designed)
     and @worst.variation.is_tested(design)
     and requirement.is_true_sample(design, @worst.variation, @worst)
@@ -75,6 +78,17 @@ pub spec fn stays_within_limits(design: Design, requirement: Requirement) -> Boo
   }
 }
 
+pub spec fn deserved_status(design: Design, requirement: Requirement) -> Status {
+  opaque
+  if not requirement.is_met(design, :as_designed) { return :fails_as_designed }
+
+  has_room = every variation: Variation {
+    if variation.is_tested(design) { requirement.always_leaves(design, variation, 1e-9) }
+  }
+
+  if has_room { :enough_margin } else { :too_little_margin }
+}
+
 pub fn judge(design: Design, requirement: Requirement) -> Verdict fails Problem {
   proved require design.has_its_materials(), requirement.is_valid()
   claim if succeeds { result.names_the_worst(design, requirement) }
@@ -86,6 +100,7 @@ pub fn judge(design: Design, requirement: Requirement) -> Verdict fails Problem 
     (result.status == :fails_as_designed) == (result.as_designed.margin < 0.0)
   }
 
+  claim if succeeds { result.status == deserved_status(design, requirement) }
   claim if succeeds and result.status == :enough_margin { stays_within_limits(design, requirement) }
 
   // **The worst error comes first.**
@@ -93,33 +108,9 @@ pub fn judge(design: Design, requirement: Requirement) -> Verdict fails Problem 
   claim if succeeds { result.measures_each_error(design, requirement) }
 
   errors = sources(design)
-  variations = variations_of(errors)
-  prove every variation in variations { variation.is_tested(design) }
-  prove every variation: Variation {
-    if variation.is_tested(design) { variations.has(variation) }
-  }
-
-  trials = variations.map(variation => Trial(design, variation))
-  samples = requirement.worst_samples(design, trials)
+  samples = try_each(design, requirement, variations_of(errors))
   (as_designed, worst) = (samples[0], worst_of(samples))
-
-  prove every sample in samples {
-    sample.variation.is_tested(design)
-      and requirement.is_true_sample(design, sample.variation, sample)
-      and requirement.always_leaves(design, sample.variation, sample.margin)
-  }
-
-  prove every at, variation in variations {
-    requirement.always_leaves(design, variation, worst.margin)
-  } by {
-    leaves_less(requirement, design, samples[at], worst.margin)
-  }
-
-  prove every variation in variations {
-    if worst.margin >= 1e-9 { requirement.is_met(design, variation) }
-  } by {
-    margin_means_met(requirement, design, variation, worst.margin)
-  }
+  proof no_variation_is_worse(design, requirement, samples, worst.margin)
 
   effects = effects_of(errors, samples)
   prove every at, effect in effects {
@@ -132,7 +123,42 @@ pub fn judge(design: Design, requirement: Requirement) -> Verdict fails Problem 
   sensitivities = rank(effects)
   proof permutation_map(sensitivities, effects, sensitivity => sensitivity.source)
 
-  Verdict { status: status_of(as_designed.margin, worst.margin), as_designed, worst, sensitivities }
+  status = status_of(as_designed.margin, worst.margin)
+  verdict = Verdict { status, as_designed, worst, sensitivities }
+  proof status_is_deserved(verdict, design, requirement)
+  verdict
+}
+
+// Whether these are the worst samples of all the tested variations.
+spec fn has_worst_of_each(samples: [Sample], design: Design, requirement: Requirement) -> Bool {
+  are_worst = every sample in samples {
+    sample.variation.is_tested(design)
+      and requirement.is_worst_sample(design, sample.variation, sample)
+  }
+
+  are_worst and every variation: Variation {
+    if variation.is_tested(design) {
+      any sample in samples { sample.variation == variation }
+    }
+  }
+}
+
+fn try_each(design: Design, requirement: Requirement, variations: [Variation]) -> List<Sample>
+    fails Problem {
+  proved require design.has_its_materials(), requirement.is_valid()
+  proved require every variation in variations { variation.is_tested(design) }
+  proved require every variation: Variation {
+    if variation.is_tested(design) { variations.has(variation) }
+  }
+
+  claim if succeeds { has_worst_of_each(result, design, requirement) }
+  claim if succeeds {
+    result.size == variations.size
+      and every at, sample in result { sample.variation == variations[at] }
+  }
+
+  trials = variations.map(variation => Trial(design, variation))
+  requirement.worst_samples(design, trials)
 }
 
 fn variations_of(errors: [Source]) -> List<Variation> {
