@@ -2,6 +2,7 @@
 
 import ./dispersion { Dispersion }
 import ./problem { MissingIndex, Problem }
+import ./sense { design_makes_sense, is_fault_of_design }
 
 // A layer may be too thin or too thick by `nm`, plus `fraction` of its designed thickness.
 pub data ThicknessError { nm: F64 = 0.0, fraction: F64 = 0.0 }
@@ -52,7 +53,8 @@ pub spec fn Design.has_its_materials(self) -> Bool {
 
 // These rules aren't in the types, since C++ that broke a type's rule would be aborted.
 pub fn Design.validate(self) fails Problem {
-  claim if succeeds { @has_its_materials() }
+  claim succeeds == design_makes_sense(self)
+  claim if fails problem { is_fault_of_design(problem, self) }
 
   for at, material in @materials {
     if not material.index.is_valid() { fail :bad_index(at) }

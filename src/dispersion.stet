@@ -1,5 +1,7 @@
 // How a transparent material's refractive index depends on the wavelength.
 
+import ./sense { index_makes_sense, is_known_at }
+
 pub data IndexPoint { wavelength_nm: F64, index: F64 }
 
 pub type Dispersion =
@@ -11,6 +13,8 @@ pub type Dispersion =
 pub fn is_positive(x: F64) -> Bool { x > 0.0 and x.is_finite() }
 
 pub fn Dispersion.is_valid(self) -> Bool {
+  claim result == index_makes_sense(self)
+
   match self {
     :constant(index) => is_positive(index)
     :measured(points) => not points.is_empty()
@@ -21,6 +25,8 @@ pub fn Dispersion.is_valid(self) -> Bool {
 
 // Returns none outside the measured range, where any index would be a guess.
 pub fn Dispersion.index_at(self, wavelength_nm: F64) -> F64? {
+  claim if index_makes_sense(self) { (result is not none) == is_known_at(self, wavelength_nm) }
+
   match self {
     :constant(index) => index
     :measured(points) => interpolate(points, wavelength_nm)

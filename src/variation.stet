@@ -6,6 +6,7 @@ import ./design { Design }
 import ./light { Ray }
 import ./model { end_of_moved, films_of, split_of, split_of_films, thickness_of }
 import ./optics { Change }
+import ./sense { design_makes_sense }
 
 // One process error: a layer's own, or the one that a material's layers share.
 pub type Source = layer(Int) | material(Int)
@@ -83,6 +84,15 @@ fn Source.error_nm(self, design: Design, at: Int) -> F64 {
 fn Variation.thickness_nm(self, design: Design, at: Int) -> F64 {
   proved require design.has_its_materials(), 0 <= at < design.layers.size
   claim identical(result, thickness_of(design, self, at))
+
+  // No layer is tested at a negative thickness, or is moved the wrong way.
+  claim if design_makes_sense(design) {
+    match self {
+      :as_designed => result == design.layers[at].thickness_nm
+      :thinner(_) => 0.0 <= result <= design.layers[at].thickness_nm
+      :thicker(_) => result >= design.layers[at].thickness_nm
+    }
+  }
 
   shift = match self {
     :as_designed => 0.0
