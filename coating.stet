@@ -11,6 +11,10 @@ import ./src/optics { Change }
 import ./src/problem { Problem }
 import ./src/report { Report }
 import ./src/requirement { Requirement }
+import ./src/sense {
+  can_shine_on, design_makes_sense, has_indexes_at, is_fault_at, is_fault_of_design,
+  is_fault_of_light, is_fault_of_sample,
+}
 import ./src/sensitivity { is_ranked, is_ranked_overall }
 import ./src/variation { change_gives_variation }
 import ./src/verdict { deserved_status, judge, stays_within_limits }
@@ -35,12 +39,34 @@ export fn spectrum(design: Design, light: Light) -> List<Point> fails Problem {
     every point in result { (point.reflectance + point.transmittance).is_near(1.0, 1e-9) }
   }
 
+  // **No guesses.** Only input that makes sense is accepted, and all of it is, unless it overflows.
+  spec makes_sense = design_makes_sense(design) and can_shine_on(design, light)
+  claim if makes_sense { succeeds or fails :overflow(_) } else { fails }
+
+  // The reason for a refusal is true.
+  claim if fails problem {
+    is_fault_of_design(problem, design)
+      or is_fault_of_light(problem, light)
+      or is_fault_of_sample(problem, design, :as_designed, light)
+  }
+
   design.validate()
-  light.rays().map(ray => {
-    proof change_gives_variation(design, :as_designed, Change {}, ray)
-    split = LitDesign(design, ray).split(Change {})
-    Point { ray, reflectance: split.reflectance, transmittance: split.transmittance }
-  })
+  light.rays().map(ray => point_at(design, ray))
+}
+
+fn point_at(design: Design, ray: Ray) -> Point fails Problem {
+  proved require design_makes_sense(design)
+  claim if fails problem { is_fault_at(problem, design, :as_designed, ray) }
+  claim if succeeds {
+    identical(result.ray, ray)
+      and identical(result.reflectance, reflectance_of(design, :as_designed, ray))
+      and (result.reflectance + result.transmittance).is_near(1.0, 1e-9)
+      and has_indexes_at(design, ray.wavelength_nm)
+  }
+
+  proof change_gives_variation(design, :as_designed, Change {}, ray)
+  split = LitDesign(design, ray).split(Change {})
+  Point { ray, reflectance: split.reflectance, transmittance: split.transmittance }
 }
 
 // Judges the design against each requirement, as designed and then with one error at a time: each

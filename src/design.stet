@@ -2,7 +2,7 @@
 
 import ./dispersion { Dispersion }
 import ./problem { MissingIndex, Problem }
-import ./sense { design_makes_sense, is_fault_of_design }
+import ./sense { design_makes_sense, has_index, is_fault_of_design }
 
 // A layer may be too thin or too thick by `nm`, plus `fraction` of its designed thickness.
 pub data ThicknessError { nm: F64 = 0.0, fraction: F64 = 0.0 }
@@ -75,7 +75,11 @@ pub fn Design.validate(self) fails Problem {
 }
 
 pub fn Design.index_of(self, material: Int, wavelength_nm: F64) -> F64 fails Problem {
-  proved require @has_material(material)
+  proved require design_makes_sense(self), @has_material(material)
+  claim succeeds == has_index(self, material, wavelength_nm)
+  claim if fails problem {
+    identical(problem, :missing_index(MissingIndex { material, wavelength_nm }))
+  }
 
   @materials[material].index.index_at(wavelength_nm)
     else fail :missing_index(MissingIndex { material, wavelength_nm })

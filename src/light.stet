@@ -5,6 +5,9 @@ import ./dispersion { is_positive }
 import ./model { films_of, split_of_films, wave_of }
 import ./optics { Change, Film, Passage, Plane, Split, Wave }
 import ./problem { Overflow, Problem }
+import ./sense {
+  design_makes_sense, has_indexes_at, is_fault_of_light, lacks_index, light_makes_sense,
+}
 
 // Reflectance and transmittance always add up to 1 within this much.
 export const tolerance = 1e-9
@@ -55,6 +58,8 @@ pub spec fn Light.grid(self) -> [Ray] {
 }
 
 pub fn Light.rays(self) -> List<Ray> fails Problem {
+  claim succeeds == light_makes_sense(self)
+  claim if fails problem { is_fault_of_light(problem, self) }
   claim if succeeds { identical(result[..], @grid()) }
   claim if succeeds { result.size == @wavelengths_nm.size * @angles_deg.size }
   claim if succeeds {
@@ -97,7 +102,14 @@ pub type LitDesign {
     }
 
 pub fn LitDesign.new(design: Design, ray: Ray) -> LitDesign fails Problem {
-  proved require design.has_its_materials()
+  proved require design_makes_sense(design)
+  claim if succeeds { has_indexes_at(design, ray.wavelength_nm) }
+  claim if fails problem {
+    problem is :missing_index(missing)
+      and identical(missing.wavelength_nm, ray.wavelength_nm)
+      and lacks_index(design, missing)
+  }
+
   claim if succeeds {
     identical(result.design, design) and identical(result.ray, ray)
   }
@@ -121,6 +133,12 @@ pub fn LitDesign.split(self, change: Change) -> Split fails Problem {
   spec films = change.applied_to(films_of(@design, :as_designed, @ray))
   spec plain = split_of_films(@design, films, change.end(), @ray)
   claim if succeeds { identical(result, plain) and adds_up(result) }
+  claim if fails problem {
+    not adds_up(plain) and identical(problem, :overflow(Overflow {
+      wavelength_nm: @ray.wavelength_nm,
+      angle_deg: @ray.angle_deg,
+    }))
+  }
 
   var mean = @passages[0].split(change)
   if @passages.get(1) is some(second) {

@@ -3,7 +3,10 @@
 
 import ./design { Design, Layer, ThicknessError }
 import ./dispersion { Dispersion }
-import ./problem { Problem }
+import ./light { Light, Ray }
+import ./model { split_of }
+import ./problem { MissingIndex, Problem }
+import ./variation { Variation }
 
 spec fn is_over_zero(x: F64) -> Bool { 0.0 < x < F64.infinity() }
 spec fn is_zero_or_over(x: F64) -> Bool { 0.0 <= x < F64.infinity() }
@@ -75,5 +78,87 @@ pub spec fn is_fault_of_design(problem: Problem, design: Design) -> Bool {
     :bad_layer_error(at) => layers.get(at) is some(layer) and not error_makes_sense(layer.error)
     :error_exceeds_thickness(at) => layers.get(at) is some(layer) and not errors_fit(design, layer)
     else => false
+  }
+}
+
+spec fn is_in_use(design: Design, material: Int) -> Bool {
+  material == design.incident_medium
+    or material == design.substrate
+    or any layer in design.layers { layer.material == material }
+}
+
+pub spec fn has_index(design: Design, at: Int, wavelength_nm: F64) -> Bool {
+  opaque
+  design.materials.get(at) is some(material) and is_known_at(material.index, wavelength_nm)
+}
+
+pub spec fn has_indexes_at(design: Design, wavelength_nm: F64) -> Bool {
+  opaque
+  every material in 0..design.materials.size {
+    if is_in_use(design, material) { has_index(design, material, wavelength_nm) }
+  }
+}
+
+pub spec fn lacks_index(design: Design, missing: MissingIndex) -> Bool {
+  opaque
+
+  claim if result { not has_indexes_at(design, missing.wavelength_nm) }
+
+  0 <= missing.material < design.materials.size
+    and is_in_use(design, missing.material)
+    and not has_index(design, missing.material, missing.wavelength_nm)
+}
+
+pub spec fn light_makes_sense(light: Light) -> Bool {
+  light.wavelengths_nm.all(nm => is_over_zero(nm))
+    and light.angles_deg.all(degrees => 0.0 <= degrees < 90.0)
+}
+
+pub spec fn is_fault_of_light(problem: Problem, light: Light) -> Bool {
+  match problem {
+    :bad_wavelength(bad) =>
+      not is_over_zero(bad) and light.wavelengths_nm.any(nm => identical(nm, bad))
+    :bad_angle(bad) =>
+      not 0.0 <= bad < 90.0 and light.angles_deg.any(degrees => identical(degrees, bad))
+    else => false
+  }
+}
+
+// With no angles, no index is ever needed.
+pub spec fn can_shine_on(design: Design, light: Light) -> Bool {
+  opaque
+  light_makes_sense(light)
+    and (light.angles_deg.is_empty()
+      or every nm in light.wavelengths_nm { has_indexes_at(design, nm) })
+}
+
+// Whether the problem names this ray, at which an index is missing or the light doesn't add up.
+pub spec fn is_fault_at(problem: Problem, design: Design, variation: Variation, ray: Ray) -> Bool {
+  opaque
+
+  claim if result {
+    problem is :overflow(_) or not has_indexes_at(design, ray.wavelength_nm)
+  }
+
+  split = split_of(design, variation, ray)
+  total = split.reflectance + split.transmittance
+  match problem {
+    :missing_index(at) => identical(at.wavelength_nm, ray.wavelength_nm) and lacks_index(design, at)
+    :overflow(at) => identical((at.wavelength_nm, at.angle_deg), (ray.wavelength_nm, ray.angle_deg))
+      and not (0.0 <= split.reflectance <= 1.0 and total.is_near(1.0, 1e-9))
+    else => false
+  }
+}
+
+pub spec fn is_fault_of_sample(
+  problem: Problem,
+  design: Design,
+  variation: Variation,
+  light: Light,
+) -> Bool {
+  claim if result { problem is :overflow(_) or not can_shine_on(design, light) }
+
+  any ray: Ray {
+    light.has(ray) and is_fault_at(problem, design, variation, ray)
   }
 }

@@ -135,6 +135,6 @@ pub fn Trial.new(design: Design, variation: Variation) -> Trial {
 }
 
 pub spec fn can_try(design: Design, trials: [Trial]) -> Bool {
-  design.has_its_materials()
+  design_makes_sense(design)
     and every trial in trials { trial.variation.is_made_by(design, trial.change) }
 }

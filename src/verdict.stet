@@ -6,6 +6,7 @@ import ./design { Design }
 import ./light { tolerance }
 import ./problem { Problem }
 import ./requirement { Requirement, Sample, leaves_less, margin_means_met, worst_sample_decides }
+import ./sense { design_makes_sense }
 import ./sensitivity { Sensitivity, is_ranked, rank }
 import ./variation { Source, Trial, Variation, has_each_error_once, sources }
 
@@ -90,7 +91,7 @@ pub spec fn deserved_status(design: Design, requirement: Requirement) -> Status 
 }
 
 pub fn judge(design: Design, requirement: Requirement) -> Verdict fails Problem {
-  proved require design.has_its_materials(), requirement.is_valid()
+  proved require design_makes_sense(design), requirement.is_valid()
   claim if succeeds { result.names_the_worst(design, requirement) }
   claim if succeeds {
     (result.status == :enough_margin) == (result.worst.margin >= 1e-9)
@@ -145,7 +146,7 @@ spec fn has_worst_of_each(samples: [Sample], design: Design, requirement: Requir
 
 fn try_each(design: Design, requirement: Requirement, variations: [Variation]) -> List<Sample>
     fails Problem {
-  proved require design.has_its_materials(), requirement.is_valid()
+  proved require design_makes_sense(design), requirement.is_valid()
   proved require every variation in variations { variation.is_tested(design) }
   proved require every variation: Variation {
     if variation.is_tested(design) { variations.has(variation) }
