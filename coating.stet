@@ -13,7 +13,7 @@ import ./src/report { Report }
 import ./src/requirement { Requirement }
 import ./src/sense {
   can_shine_on, design_makes_sense, has_indexes_at, is_fault_at, is_fault_of_design,
-  is_fault_of_light, is_fault_of_sample,
+  is_fault_of_job, is_fault_of_light, is_fault_of_sample, job_makes_sense,
 }
 import ./src/sensitivity { is_ranked, is_ranked_overall }
 import ./src/variation { change_gives_variation }
@@ -111,6 +111,12 @@ export fn assess(design: Design, requirements: [Requirement]) -> Report fails Pr
       and result.has_largest_risks()
       and is_ranked_overall(result.ranking)
   }
+
+  // **No guesses.** Only input that makes sense is accepted, and all of it is, unless it overflows.
+  claim if job_makes_sense(design, requirements) { succeeds or fails :overflow(_) } else { fails }
+
+  // The reason for a refusal is true.
+  claim if fails problem { is_fault_of_job(problem, design, requirements) }
 
   design.validate()
   if requirements.is_empty() { fail :no_requirements }

@@ -6,7 +6,7 @@ import ./model { films_of, split_of_films, wave_of }
 import ./optics { Change, Film, Passage, Plane, Split, Wave }
 import ./problem { Overflow, Problem }
 import ./sense {
-  design_makes_sense, has_indexes_at, is_fault_of_light, lacks_index, light_makes_sense,
+  design_makes_sense, has_indexes_at, is_fault_at, is_fault_of_light, light_makes_sense,
 }
 
 // Reflectance and transmittance always add up to 1 within this much.
@@ -104,12 +104,7 @@ pub type LitDesign {
 pub fn LitDesign.new(design: Design, ray: Ray) -> LitDesign fails Problem {
   proved require design_makes_sense(design)
   claim if succeeds { has_indexes_at(design, ray.wavelength_nm) }
-  claim if fails problem {
-    problem is :missing_index(missing)
-      and identical(missing.wavelength_nm, ray.wavelength_nm)
-      and lacks_index(design, missing)
-  }
-
+  claim if fails problem { is_fault_at(problem, design, :as_designed, ray) }
   claim if succeeds {
     identical(result.design, design) and identical(result.ray, ray)
   }

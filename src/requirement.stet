@@ -6,6 +6,10 @@ import ./design { Design }
 import ./light { Light, LitDesign, Ray }
 import ./model { reflectance_of }
 import ./problem { Problem }
+import ./sense {
+  can_shine_on, has_indexes_at, has_samples, is_fault_at, is_fault_of_requirement,
+  is_fault_of_sample, is_fault_of_testing, limits_make_sense,
+}
 import ./variation { Trial, Variation, can_try, change_gives_variation }
 
 // At each wavelength and angle of the light, the reflectance has to be within these limits. They're
@@ -27,16 +31,13 @@ pub data Sample {
   margin: F64,
 }
 
-pub spec fn Requirement.is_valid(self) -> Bool {
-  0.0 <= @min_reflectance <= @max_reflectance <= 1.0
-    and (@min_reflectance > 0.0 or @max_reflectance < 1.0)
-    and not @light.is_empty()
-}
+pub spec fn Requirement.is_valid(self) -> Bool { limits_make_sense(self) and has_samples(@light) }
 
 // A requirement that no design could fail is refused, since it's likely to be a slip, such as 1 for
 // 1%, that would otherwise pass.
 pub fn Requirement.validate(self, position: Int) fails Problem {
-  claim if succeeds { @is_valid() }
+  claim succeeds == @is_valid()
+  claim if fails problem { is_fault_of_requirement(problem, position, self) }
 
   (low, high) = (@min_reflectance, @max_reflectance)
   if not 0.0 <= low <= high <= 1.0 or (low == 0.0 and high == 1.0) { fail :bad_limits(position) }
@@ -130,6 +131,8 @@ pub spec fn Requirement.is_met(self, design: Design, variation: Variation) -> Bo
 fn Requirement.samples_at(self, ray: Ray, design: Design, trials: [Trial]) -> List<Sample>
     fails Problem {
   proved require can_try(design, trials), @is_valid(), @light.has(ray)
+  claim if succeeds { has_indexes_at(design, ray.wavelength_nm) }
+  claim if fails problem { is_fault_of_testing(problem, design, @light) }
   claim if succeeds {
     result.size == trials.size and every at, sample in result {
       identical(sample.ray, ray) and @is_true_sample(design, trials[at].variation, sample)
@@ -148,6 +151,8 @@ fn Requirement.samples_at(self, ray: Ray, design: Design, trials: [Trial]) -> Li
 pub fn Requirement.worst_samples(self, design: Design, trials: [Trial]) -> List<Sample>
     fails Problem {
   proved require can_try(design, trials), @is_valid()
+  claim if succeeds { can_shine_on(design, @light) }
+  claim if fails problem { is_fault_of_testing(problem, design, @light) }
   claim if succeeds { result.size == trials.size }
   claim if succeeds {
     every at, sample in result { @is_worst_sample(design, trials[at].variation, sample) }

@@ -7,6 +7,7 @@ import ./light { Light, Ray }
 import ./model { split_of }
 import ./problem { MissingIndex, Problem }
 import ./variation { Variation }
+import ./requirement { Requirement }
 
 spec fn is_over_zero(x: F64) -> Bool { 0.0 < x < F64.infinity() }
 spec fn is_zero_or_over(x: F64) -> Bool { 0.0 <= x < F64.infinity() }
@@ -99,7 +100,7 @@ pub spec fn has_indexes_at(design: Design, wavelength_nm: F64) -> Bool {
   }
 }
 
-pub spec fn lacks_index(design: Design, missing: MissingIndex) -> Bool {
+spec fn lacks_index(design: Design, missing: MissingIndex) -> Bool {
   opaque
 
   claim if result { not has_indexes_at(design, missing.wavelength_nm) }
@@ -161,4 +162,53 @@ pub spec fn is_fault_of_sample(
   any ray: Ray {
     light.has(ray) and is_fault_at(problem, design, variation, ray)
   }
+}
+
+// Limits of 0 to 1 are none at all.
+pub spec fn limits_make_sense(requirement: Requirement) -> Bool {
+  (low, high) = (requirement.min_reflectance, requirement.max_reflectance)
+  0.0 <= low <= high <= 1.0 and (low > 0.0 or high < 1.0)
+}
+
+pub spec fn has_samples(light: Light) -> Bool {
+  light.wavelengths_nm.size > 0 and light.angles_deg.size > 0
+}
+
+pub spec fn is_fault_of_requirement(
+  problem: Problem,
+  position: Int,
+  requirement: Requirement,
+) -> Bool {
+  match problem {
+    :bad_limits(at) => at == position and not limits_make_sense(requirement)
+    :no_samples(at) => at == position and not has_samples(requirement.light)
+    else => false
+  }
+}
+
+pub spec fn is_fault_of_testing(problem: Problem, design: Design, light: Light) -> Bool {
+  opaque
+
+  claim if result { problem is :overflow(_) or not can_shine_on(design, light) }
+
+  is_fault_of_light(problem, light) or any variation: Variation {
+    variation.is_tested(design) and is_fault_of_sample(problem, design, variation, light)
+  }
+}
+
+pub spec fn job_makes_sense(design: Design, requirements: [Requirement]) -> Bool {
+  design_makes_sense(design) and requirements.size > 0 and every requirement in requirements {
+    limits_make_sense(requirement)
+      and has_samples(requirement.light)
+      and can_shine_on(design, requirement.light)
+  }
+}
+
+pub spec fn is_fault_of_job(problem: Problem, design: Design, requirements: [Requirement]) -> Bool {
+  is_fault_of_design(problem, design)
+    or (problem is :no_requirements and requirements.size == 0)
+    or any at, requirement in requirements {
+      is_fault_of_requirement(problem, at, requirement)
+        or is_fault_of_testing(problem, design, requirement.light)
+    }
 }

@@ -135,6 +135,7 @@ pub fn Trial.new(design: Design, variation: Variation) -> Trial {
 }
 
 pub spec fn can_try(design: Design, trials: [Trial]) -> Bool {
-  design_makes_sense(design)
-    and every trial in trials { trial.variation.is_made_by(design, trial.change) }
+  design_makes_sense(design) and every trial in trials {
+    trial.variation.is_tested(design) and trial.variation.is_made_by(design, trial.change)
+  }
 }

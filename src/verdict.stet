@@ -6,7 +6,7 @@ import ./design { Design }
 import ./light { tolerance }
 import ./problem { Problem }
 import ./requirement { Requirement, Sample, leaves_less, margin_means_met, worst_sample_decides }
-import ./sense { design_makes_sense }
+import ./sense { can_shine_on, design_makes_sense, is_fault_of_testing }
 import ./sensitivity { Sensitivity, is_ranked, rank }
 import ./variation { Source, Trial, Variation, has_each_error_once, sources }
 
@@ -92,6 +92,8 @@ pub spec fn deserved_status(design: Design, requirement: Requirement) -> Status 
 
 pub fn judge(design: Design, requirement: Requirement) -> Verdict fails Problem {
   proved require design_makes_sense(design), requirement.is_valid()
+  claim if succeeds { can_shine_on(design, requirement.light) }
+  claim if fails problem { is_fault_of_testing(problem, design, requirement.light) }
   claim if succeeds { result.names_the_worst(design, requirement) }
   claim if succeeds {
     (result.status == :enough_margin) == (result.worst.margin >= 1e-9)
@@ -152,6 +154,8 @@ fn try_each(design: Design, requirement: Requirement, variations: [Variation]) -
     if variation.is_tested(design) { variations.has(variation) }
   }
 
+  claim if succeeds { can_shine_on(design, requirement.light) }
+  claim if fails problem { is_fault_of_testing(problem, design, requirement.light) }
   claim if succeeds { has_worst_of_each(result, design, requirement) }
   claim if succeeds {
     result.size == variations.size
