@@ -1,3 +1,5 @@
+import ./src/design { Layer, Material, ThicknessError }
+import ./src/light { Polarization }
 import ./src/problem { MissingIndex }
 import ./src/samples { fluoride, glass, head_on, layer, on_glass, titania }
 
@@ -70,6 +72,33 @@ test "a result that overflows is refused" {
   dense.materials[glass].index = :constant(1e200)
   expect spectrum(dense, head_on([550.0])) fails :overflow(_)
   expect spectrum(on_glass([layer(fluoride, 1e300)]), head_on([550.0])) fails :overflow(_)
+}
+
+// The claims allow a refusal for overflow, so these show that a real job doesn't get one. They
+// reach from X-rays to the far infrared, and from no thickness to a centimeter.
+const indexes = [1.0, 1.0003, 1.38, 1.5, 2.0, 2.35, 4.0, 5.7]
+const thicknesses_nm = [0.0, 0.01, 25.0, 100.0, 137.5, 3000.0, 1e5, 1e7]
+
+test "no real job overflows" (
+  incident: u8,
+  substrate: u8,
+  steps: [(u8, u8)],
+  polarization: Polarization,
+) {
+  error = ThicknessError { fraction: 1.0 }
+  design = Design {
+    materials: indexes.map(index => Material { index: :constant(index), shared_error: error }),
+    incident_medium: incident % 8,
+    substrate: substrate % 8,
+    layers: steps.map(step => Layer { ..layer(step.0 % 8, thicknesses_nm[step.1 % 8]), error }),
+  }
+
+  critical_angles =
+    indexes[..incident % 8].map(index => (index / indexes[incident % 8]).asin().to_degrees())
+  angles_deg = critical_angles + [0.0, 45.0, 89.0, 90.0.nextafter(0.0)]
+  light = Light { wavelengths_nm: [1.0, 400.0, 550.0, 1e6], angles_deg, polarization }
+  expect spectrum(design, light) succeeds
+  expect assess(design, [Requirement { light, max_reflectance: 0.5 }]) succeeds
 }
 
 expect describe(:bad_angle(90.0)) == "an angle of 90 degrees isn't at least 0 and under 90"
