@@ -30,6 +30,7 @@
 - A lower limit of 0 or an upper one of 1 is no limit, and no margin is measured to it.
 - If a design has no margin, an error's share of it is infinite. But one that does less than 1e-9 of
   harm there has a share of 0, since that may be nothing but rounding.
-- If samples tie, the verdict names the first angle and then the first wavelength, as they were
-  listed. It prefers the design to a variation, and a thinner variation to a thicker one.
+- If samples tie, the verdict prefers the design to a variation, and a thinner variation to a
+  thicker one. Within one variation, it names the first angle and then the first wavelength listed.
 - If a verdict's errors tie, layers come before materials, each in the design's order.
+- In the report's ranking, equal shares go by the margin used, and then by the requirements' order.

@@ -1,6 +1,6 @@
 import ./src/design { Layer, Material, ThicknessError }
 import ./src/light { Polarization }
-import ./src/problem { MissingIndex }
+import ./src/problem { MissingIndex, Overflow }
 import ./src/samples { fluoride, glass, head_on, layer, on_glass, titania }
 
 test "a spectrum has each wavelength at each angle, in the caller's order" {
@@ -103,6 +103,28 @@ test "no real job overflows" (
 
 expect describe(:bad_angle(90.0)) == "an angle of 90 degrees isn't at least 0 and under 90"
 
+test "a refusal's words say where to look, and for what" {
+  (problem, start) = each(
+    (Problem.bad_index(7), "materials[7] needs a positive, finite index"),
+    (Problem.bad_shared_error(7), "materials[7] needs a finite shared error"),
+    (Problem.unknown_incident_medium, "the incident medium isn't"),
+    (Problem.unknown_substrate, "the substrate isn't"),
+    (Problem.unknown_layer_material(7), "layers[7] isn't made of"),
+    (Problem.bad_thickness(7), "layers[7] needs a finite thickness"),
+    (Problem.bad_layer_error(7), "layers[7] needs a finite error"),
+    (Problem.error_exceeds_thickness(7), "layers[7] is thinner than"),
+    (Problem.no_requirements, "there are no requirements"),
+    (Problem.bad_limits(7), "requirements[7] needs 0 <= min <= max <= 1"),
+    (Problem.no_samples(7), "requirements[7] needs a wavelength and an angle"),
+    (Problem.bad_wavelength(-5.0), "a wavelength of -5 nm"),
+  )
+
+  expect describe(problem).starts_with(start)
+}
+
+expect describe(:overflow(Overflow { wavelength_nm: 550.0, angle_deg: 10.0 }))
+  .ends_with("at 550 nm and 10 degrees")
+
 test "each requirement gets its own verdict, and any one of them can sink the design" {
   loose = Requirement { light: head_on([500.0]), max_reflectance: 0.05 }
   tight = Requirement { light: head_on([600.0]), max_reflectance: 0.03 }
@@ -125,6 +147,14 @@ test "a layer that the light can't see doesn't outrank the one that spoils the b
   worst = assess(design, [green, infrared]).ranking[0]
   expect (worst.requirement, worst.sensitivity.source) == (1, :layer(0))
   expect worst.sensitivity.share_of_margin > 1.0
+}
+
+test "errors that tie overall keep the design's order, and name the first requirement" {
+  design = on_glass([layer(titania, 50.0), layer(fluoride, 100.0)])
+  requirement = Requirement { light: head_on([500.0]), max_reflectance: 0.9 }
+  ranking = assess(design, [requirement, requirement]).ranking
+  expect ranking.map(risk => (risk.requirement, risk.sensitivity.source))
+    == [(0, :layer(0)), (0, :layer(1)), (0, :material(fluoride)), (0, :material(titania))]
 }
 
 test "nothing passes for lack of anything to test" {

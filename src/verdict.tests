@@ -1,5 +1,5 @@
 import ./light { Light }
-import ./samples { fluoride, glass, head_on, layer, on_glass }
+import ./samples { air, fluoride, glass, head_on, layer, on_glass }
 
 fn at_most(max_reflectance: F64) -> Requirement {
   Requirement { light: head_on([552.0]), max_reflectance }
@@ -55,6 +55,24 @@ test "a tie names the first sample" {
   band = Requirement { light: head_on([600.0, 500.0]), max_reflectance: 0.05 }
   expect judge(on_glass([]), band).worst.ray.wavelength_nm == 600.0
   expect judge(single_layer(100.0, 0.0), band).worst.variation == :as_designed
+}
+
+test "where all the light is reflected, the first angle and wavelength are named" {
+  prism = Design { ..single_layer(100.0, 10.0), incident_medium: glass, substrate: air }
+  light = Light { ..head_on([600.0, 500.0, 700.0]), angles_deg: [60.0, 50.0, 70.0] }
+  worst = judge(prism, Requirement { light, min_reflectance: 0.9 }).worst
+  expect (worst.variation, worst.ray.wavelength_nm, worst.ray.angle_deg)
+    == (:as_designed, 600.0, 60.0)
+}
+
+test "a tie names the thinner end, and ranks a layer before its material" {
+  var design = single_layer(100.0, 10.0)
+  design.materials[fluoride].shared_error.nm = 10.0
+
+  verdict = judge(design, at_most(0.9))
+  expect verdict.sensitivities.all(tied => tied.thinner.margin == tied.thicker.margin)
+  expect verdict.worst.variation == :thinner(:layer(0))
+  expect verdict.sensitivities.map(tied => tied.source) == [:layer(0), :material(fluoride)]
 }
 
 fn bare_margin(min_reflectance: F64, max_reflectance: F64) -> F64 {

@@ -313,6 +313,33 @@ void a_refusal_is_an_exception_that_says_why() {
   }
 }
 
+void one_bad_requirement_refuses_the_whole_report() {
+  const Job job(0, 3, 2, 2);
+  const Band sideways = {{550}, {0, 90}, coating_Polarization_s};
+  const coating_Requirement requirements[] = {{job.light(), 0, 0.5}, {sideways.light(), 0, 0.5}};
+
+  try {
+    coating::assess(job.design(), requirements);
+    CHECK(false);
+  } catch (const coating::Refused& refused) {
+    CHECK(refused.problem.kind == coating_Problem_bad_angle && refused.problem.bad_angle == 90);
+  }
+}
+
+void an_unknown_kind_of_index_does_not_abort() {
+  Job job(0, 1, 1, 1);
+  const coating_Requirement requirements[] = {{job.light(), 0, 0.5}};
+  job.materials[4].index.kind = 7;
+
+  try {
+    coating::assess(job.design(), requirements);
+    CHECK(false);
+  } catch (const std::runtime_error&) {
+    job.materials[4].index.kind = coating_Dispersion_constant;
+    CHECK(coating::assess(job.design(), requirements)->verdicts.size == 1);
+  }
+}
+
 void an_unknown_polarization_does_not_abort() {
   Job job(0, 1, 1, 1);
   job.band.polarization = 7;
@@ -336,5 +363,7 @@ int main() {
   a_thousand_strong_layers_are_assessed();
   threads_can_share_a_design();
   a_refusal_is_an_exception_that_says_why();
+  one_bad_requirement_refuses_the_whole_report();
+  an_unknown_kind_of_index_does_not_abort();
   an_unknown_polarization_does_not_abort();
 }
