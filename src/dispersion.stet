@@ -27,6 +27,22 @@ pub fn Dispersion.is_valid(self) -> Bool {
 pub fn Dispersion.index_at(self, wavelength_nm: F64) -> F64? {
   claim if index_makes_sense(self) { (result is not none) == is_known_at(self, wavelength_nm) }
 
+  // An index is a measured one, or is on the line between the two measurements beside it.
+  claim if self is :constant(index) { identical(result, index) }
+  claim if index_makes_sense(self) and self is :measured(points) {
+    every point in points {
+      if point.wavelength_nm == wavelength_nm { result == point.index }
+    }
+  }
+
+  claim if index_makes_sense(self) and self is :measured(points) {
+    every at in 1..points.size {
+      if points[at - 1].wavelength_nm < wavelength_nm < points[at].wavelength_nm {
+        identical(result, index_on_line(points[at - 1], points[at], wavelength_nm))
+      }
+    }
+  }
+
   match self {
     :constant(index) => index
     :measured(points) => interpolate(points, wavelength_nm)
@@ -38,7 +54,10 @@ fn interpolate(points: [IndexPoint], wavelength_nm: F64) -> F64? {
   above = try points.get(next)
   if above.wavelength_nm == wavelength_nm { return above.index }
 
-  below = try points.get(next - 1)
+  index_on_line(try points.get(next - 1), above, wavelength_nm)
+}
+
+fn index_on_line(below: IndexPoint, above: IndexPoint, wavelength_nm: F64) -> F64 {
   along = (wavelength_nm - below.wavelength_nm) / (above.wavelength_nm - below.wavelength_nm)
   below.index + along * (above.index - below.index)
 }
