@@ -53,7 +53,6 @@ pub fn sources(design: Design) -> List<Source> {
       found.has(:layer(at)) and (layer.material >= material or found.has(:material(layer.material)))
     }
 
-    invariant every source in found { source.is_in(design) }
     invariant every source in found {
       if source is :material(earlier) { earlier < material }
     }

@@ -5,7 +5,7 @@ part proofs/verdict
 import ./design { Design }
 import ./light { tolerance }
 import ./problem { Problem }
-import ./requirement { Requirement, Sample, leaves_less, margin_means_met, worst_sample_decides }
+import ./requirement { Requirement, Sample, leaves_less, margin_means_met }
 import ./sense { can_shine_on, design_makes_sense, is_fault_of_testing }
 import ./sensitivity { Sensitivity, is_ranked, rank }
 import ./variation { Source, Trial, Variation, has_each_error_once, sources }
@@ -119,7 +119,10 @@ pub fn judge(design: Design, requirement: Requirement) -> Verdict fails Problem 
   prove every at, effect in effects {
     is_true_effect(effect, design, requirement, as_designed.margin)
   } by {
+    // After the design's own sample come the thinner ones.
     prove requirement.is_worst_sample(design, :thinner(errors[at]), samples[1 + at])
+
+    // The thicker ones follow, in the same order.
     prove requirement.is_worst_sample(design, :thicker(errors[at]), samples[1 + errors.size + at])
   }
 

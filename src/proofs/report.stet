@@ -9,14 +9,5 @@ proof fn ranking_has_each_error_once(ranking: [Risk], verdicts: [Verdict], desig
   spec ranked = ranking.map(risk => risk.sensitivity.source)
   claim has_each_error_once(ranked, design)
 
-  prove every risk in ranking { risk.sensitivity.source.is_in(design) } by {
-    prove verdicts[risk.requirement].errors().has(risk.sensitivity.source)
-    count_of_positive(verdicts[risk.requirement].errors(), risk.sensitivity.source)
-  }
-
-  prove every source: Source {
-    if source.is_in(design) { ranked.has(source) }
-  } by {
-    count_of_positive(verdicts[0].errors(), source)
-  }
+  prove every risk in ranking { risk.sensitivity.source.is_in(design) }
 }

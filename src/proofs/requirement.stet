@@ -16,11 +16,3 @@ pub proof fn leaves_less(requirement: Requirement, design: Design, sample: Sampl
   require requirement.always_leaves(design, sample.variation, sample.margin), less <= sample.margin
   claim requirement.always_leaves(design, sample.variation, less)
 }
-
-pub proof fn worst_sample_decides(requirement: Requirement, design: Design, sample: Sample) {
-  require requirement.is_valid(), requirement.is_worst_sample(design, sample.variation, sample)
-  claim requirement.is_met(design, sample.variation) == (sample.margin >= 0.0)
-  claim requirement.always_leaves(design, sample.variation, 1e-9) == (sample.margin >= 1e-9)
-
-  margin_means_met(requirement, design, sample.variation, sample.margin)
-}

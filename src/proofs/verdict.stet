@@ -23,8 +23,6 @@ proof fn status_is_deserved(verdict: Verdict, design: Design, requirement: Requi
   claim verdict.status == deserved_status(design, requirement)
   claim if verdict.status == :enough_margin { stays_within_limits(design, requirement) }
 
-  worst_sample_decides(requirement, design, verdict.as_designed)
-  worst_sample_decides(requirement, design, verdict.worst)
   prove every variation: Variation {
     if variation.is_tested(design) and verdict.worst.margin >= 0.0 {
       requirement.is_met(design, variation)
