@@ -18,6 +18,7 @@
 4. **Nothing is left out.** Every layer, and every material that a layer is made of, is tested both
    too thin and too thick.
 5. **The worst error comes first.** No error is ranked below one that uses less of the margin.
+   Across requirements, what counts is its largest share of any one requirement's margin.
 6. **No guesses.** Input that makes no physical sense is refused with a reason. It never gets a
    verdict, and never crashes the quoting program.
 

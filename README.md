@@ -76,25 +76,41 @@ says nothing of errors in combination, or of wavelengths, angles and thicknesses
 
 ## How far to trust it
 
-**Proved,** for every report that's returned, about the reflectances that the library calculates:
+**Proved,** by the claims on `spectrum` and `assess` in [coating.stet](coating.stet):
+- A spectrum has one point for each wavelength and angle, in order, with the same reflectance that a
+  report uses for the design with no errors.
+- Every layer and every deposited material is tested both too thin and too thick, at every sample.
+  A layer's error moves that layer alone, and a shared one moves all of its material's layers, each
+  by `nm` plus `fraction` of its thickness. The reflectance is that of a stack of those thicknesses,
+  worked out from scratch.
 - Every requirement gets exactly one verdict. It names one of that requirement's wavelengths and
   angles, and no other sample of any tested variation has less margin.
 - Neither a verdict nor the report says there's enough margin if a tested variation is outside the
-  limits at any sample. No layer, deposited material, direction, wavelength or angle is skipped.
-- A verdict's sensitivities are in order of their `margin_used`.
+  limits at any sample. Each status is the one in the table above, and the report has enough margin
+  exactly when every verdict has.
+- A verdict has one sensitivity for each error, with that error's own worst samples, the margin that
+  they use and its share. The error that uses the most is first.
+- The report's ranking has each error once, with the requirement where its share is largest. The
+  largest share is first.
+- Input that makes no sense, as [sense.stet](src/sense.stet) defines it, is refused. All other input
+  is accepted, unless its numbers overflow. A refusal names a fault that the input really has.
 
-It's also proved that no input makes the library's code panic. A lack of memory, or an enum value
-that isn't in the header, still stops the call, and coating.hpp throws `std::runtime_error`.
+It's also proved that no input makes the library's code panic. An enum value that isn't in the
+header still stops the call, and coating.hpp throws `std::runtime_error`. A lack of memory should
+do the same, but that isn't tested.
+
+**Where the proofs stop.** They take "reflectance" to mean what [model.stet](src/model.stet) works
+out, in floating point. It shares the optical formulas with the library, and the formula for an
+index between two measurements. So no proof says that those are right, or how much they round.
 
 **Checked on every call:** reflectance and transmittance add up to 1 within **1e-9**
-(`coating_tolerance`), at every sample of every variation. The formula conserves light, so this only
-refuses numbers that overflow. It isn't a bound on their accuracy.
+(`coating_tolerance`), at every sample of every variation. The formula conserves light, so this is
+there to refuse numbers that overflow. It isn't a bound on their accuracy.
 
-**Only tested:** the optics, the thicknesses that a variation gives, the size of a margin, that each
-error has one sensitivity with the right numbers, the ranking across requirements, which input is
-accepted or refused, and coating.hpp.
+**Only tested:** the optical formulas, the formula between two measurements, that jobs of a real size
+don't overflow, how ties are settled, the wording of a refusal, and coating.hpp.
 
 The tests use textbook cases, and compare spectra and whole reports with a
-[brute-force model](hosts/cpp/reference.hpp) that uses another method. They agree within 1e-11,
-except on resonances so sharp that the wavelength's last bit matters more. `test/hosts.sh` runs the
-C++ tests.
+[brute-force model](hosts/cpp/reference.hpp) that uses another method, on constant and measured
+indexes, and on requirements that each have their own light. They agree within 1e-11, except on
+resonances so sharp that the wavelength's last bit matters more. `test/hosts.sh` runs the C++ tests.
