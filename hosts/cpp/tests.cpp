@@ -326,6 +326,23 @@ void one_bad_requirement_refuses_the_whole_report() {
   }
 }
 
+// Without its `kind`, an index is a constant, made of the bits of the measurements' address.
+void measurements_without_their_kind_are_refused() {
+  const std::vector<coating_IndexPoint> glass = {{400, 1.53}, {700, 1.51}};
+  Job job(0, 0, 0, 0);
+  job.materials[job.substrate].index.measured = lend(glass);
+  job.band = {{550}, {45}, coating_Polarization_s};
+  const coating_Requirement mirror[] = {{job.light(), 0.99, 1}};
+
+  try {
+    CHECK(!coating::assess(job.design(), mirror)->has_enough_margin);
+    CHECK(false);
+  } catch (const coating::Refused& refused) {
+    CHECK(refused.problem.kind == coating_Problem_bad_index);
+    CHECK(refused.problem.bad_index == job.substrate);
+  }
+}
+
 void an_unknown_kind_of_index_does_not_abort() {
   Job job(0, 1, 1, 1);
   const coating_Requirement requirements[] = {{job.light(), 0, 0.5}};
@@ -364,6 +381,7 @@ int main() {
   threads_can_share_a_design();
   a_refusal_is_an_exception_that_says_why();
   one_bad_requirement_refuses_the_whole_report();
+  measurements_without_their_kind_are_refused();
   an_unknown_kind_of_index_does_not_abort();
   an_unknown_polarization_does_not_abort();
 }
