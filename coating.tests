@@ -1,7 +1,7 @@
 import ./src/design { Layer, Material, ThicknessError }
 import ./src/light { Polarization }
 import ./src/problem { MissingIndex, Overflow }
-import ./src/samples { fluoride, glass, head_on, layer, on_glass, titania }
+import ./src/samples { air, fluoride, glass, head_on, layer, on_glass, titania }
 
 test "a spectrum has each wavelength at each angle, in the caller's order" {
   light = Light { wavelengths_nm: [600.0, 500.0], angles_deg: [30.0, 0.0], polarization: :p }
@@ -65,6 +65,20 @@ test "a filter that's a thousandth of a nanometer wide is still calculated" {
 // The exact answer is from 60-digit arithmetic. It moves by 4e-5 at the next float's wavelength.
 test "a far narrower one is as exact as its wavelength is" {
   expect spectrum(cavity(22), head_on([400.0 + 1e-10]))[0].reflectance.is_near(0.035250, 4e-5)
+}
+
+fn any_index() -> F64 {
+  each(1e-310, 3e-162, 1e-161, 1e-9, 0.003, 0.1, 0.7, 1.0, 1.52, 5.7, 100.0, 138.0, 1e6, 1e200)
+}
+
+test "two indexes of any size give Fresnel's reflectance, or one of them is refused" {
+  (outside, inside) = (any_index(), any_index())
+  var design = on_glass([])
+  design.materials[air].index = :constant(outside)
+  design.materials[glass].index = :constant(inside)
+
+  points = spectrum(design, head_on([550.0])) catch :bad_index(_) { return }
+  expect points[0].reflectance.is_near(((outside - inside) / (outside + inside)).powi(2), 1e-11)
 }
 
 test "a result that overflows is refused" {

@@ -11,14 +11,15 @@ import ./requirement { Requirement }
 
 spec fn is_over_zero(x: F64) -> Bool { 0.0 < x < F64.infinity() }
 spec fn is_zero_or_over(x: F64) -> Bool { 0.0 <= x < F64.infinity() }
+spec fn could_be_index(x: F64) -> Bool { 0.1 <= x <= 100.0 }
 
 pub spec fn index_makes_sense(index: Dispersion) -> Bool {
   opaque
   match index {
-    :constant(value) => is_over_zero(value)
+    :constant(value) => could_be_index(value)
     :measured(points) => points.size > 0 and every at, point in points {
       is_over_zero(point.wavelength_nm)
-        and is_over_zero(point.index)
+        and could_be_index(point.index)
         and every earlier in 0..at { points[earlier].wavelength_nm < point.wavelength_nm }
     }
   }
