@@ -24,6 +24,7 @@
 
 ## Other rules
 - One problem refuses the whole call. There are no partial reports.
+- An index under 0.1 or over 100 is refused.
 - A wavelength outside the measured points of a material that's in use is refused.
 - An error that's larger than its layer's thickness is refused, whether it's the layer's or shared.
 - A report is refused if it has no requirements, or one that has no samples or limits of 0 to 1.

@@ -82,9 +82,6 @@ test "two indexes of any size give Fresnel's reflectance, or one of them is refu
 }
 
 test "a result that overflows is refused" {
-  var dense = on_glass([])
-  dense.materials[glass].index = :constant(1e200)
-  expect spectrum(dense, head_on([550.0])) fails :overflow(_)
   expect spectrum(on_glass([layer(fluoride, 1e300)]), head_on([550.0])) fails :overflow(_)
 }
 
@@ -119,7 +116,7 @@ expect describe(:bad_angle(90.0)) == "an angle of 90 degrees isn't at least 0 an
 
 test "a refusal's words say where to look, and for what" {
   (problem, start) = each(
-    (Problem.bad_index(7), "materials[7] needs a positive, finite index"),
+    (Problem.bad_index(7), "materials[7] needs an index from 0.1 to 100"),
     (Problem.bad_shared_error(7), "materials[7] needs a finite shared error"),
     (Problem.unknown_incident_medium, "the incident medium isn't"),
     (Problem.unknown_substrate, "the substrate isn't"),

@@ -2,6 +2,12 @@
 
 import ./sense { index_makes_sense, is_known_at }
 
+// No coating has an index under this. Far outside the range, the formulas would lose their digits.
+export const min_index = 0.1
+
+// Nor does any have an index over this.
+export const max_index = 100.0
+
 pub data IndexPoint { wavelength_nm: F64, index: F64 }
 
 pub type Dispersion =
@@ -12,13 +18,15 @@ pub type Dispersion =
 
 pub fn is_positive(x: F64) -> Bool { x > 0.0 and x.is_finite() }
 
+fn is_index(x: F64) -> Bool { min_index <= x <= max_index }
+
 pub fn Dispersion.is_valid(self) -> Bool {
   claim result == index_makes_sense(self)
 
   match self {
-    :constant(index) => is_positive(index)
+    :constant(index) => is_index(index)
     :measured(points) => not points.is_empty()
-      and points.all(point => is_positive(point.wavelength_nm) and is_positive(point.index))
+      and points.all(point => is_positive(point.wavelength_nm) and is_index(point.index))
       and every i in 1..points.size { points[i - 1].wavelength_nm < points[i].wavelength_nm }
   }
 }

@@ -33,6 +33,13 @@ test "indexes and wavelengths are positive and finite" {
   expect not measured([(bad, 1.5)]).is_valid()
 }
 
+test "an index is from 0.1 to 100" {
+  (index, is_valid) =
+    each((0.099, false), (0.1, true), (100.0, true), (100.1, false), (1e200, false))
+  expect Dispersion.constant(index).is_valid() == is_valid
+  expect measured([(400.0, 1.5), (500.0, index)]).is_valid() == is_valid
+}
+
 test "empty, unsorted or repeated points aren't valid" {
   expect not measured([]).is_valid()
   expect not measured([(400.0, 1.5), (500.0, 1.5), (each(450.0, 500.0), 1.4)]).is_valid()

@@ -1,3 +1,5 @@
+import ./dispersion { max_index, min_index }
+
 pub data MissingIndex { material: Int, wavelength_nm: F64 }
 pub data Overflow { wavelength_nm: F64, angle_deg: F64 }
 
@@ -22,8 +24,7 @@ pub type Problem =
 pub Problem is Shown {
   fn text(self) -> Text {
     match self {
-      :bad_index(material) =>
-        "materials[{material}] needs a positive, finite index, or some at rising wavelengths"
+      :bad_index(material) => "materials[{material}] needs an index from {min_index} to {max_index}, or some at rising wavelengths"
       :bad_shared_error(material) =>
         "materials[{material}] needs a finite shared error that isn't negative"
       :unknown_incident_medium => "the incident medium isn't one of the materials"
