@@ -160,6 +160,18 @@ test "a layer that the light can't see doesn't outrank the one that spoils the b
   expect worst.sensitivity.share_of_margin > 1.0
 }
 
+test "an unseen layer isn't blamed where the design is exactly on a limit" {
+  // A half wave reflects bare glass's 4%, which rounds to a margin of 7e-18.
+  var design = on_glass([layer(fluoride, 200.0), layer(glass, 58.0)])
+  design.layers[0].error.nm = 10.0
+  design.layers[1].error.nm = 7.0
+  green = Requirement { light: head_on([552.0]), max_reflectance: 0.04 }
+  infrared = Requirement { light: head_on([1104.0]), max_reflectance: 0.0142 }
+
+  worst = assess(design, [green, infrared]).ranking[0]
+  expect (worst.requirement, worst.sensitivity.source) == (1, :layer(0))
+}
+
 test "errors that tie overall keep the design's order, and name the first requirement" {
   design = on_glass([layer(titania, 50.0), layer(fluoride, 100.0)])
   requirement = Requirement { light: head_on([500.0]), max_reflectance: 0.9 }
