@@ -172,6 +172,26 @@ test "an unseen layer isn't blamed where the design is exactly on a limit" {
   expect (worst.requirement, worst.sensitivity.source) == (1, :layer(0))
 }
 
+test "an unseen layer has no share to speak of, however near a limit is" (
+  thickness_nm: u8,
+  is_upper: Bool,
+) {
+  var design = on_glass([layer(air, 90.0), layer(fluoride, F64(thickness_nm)), layer(glass, 58.0)])
+  design.layers[0].error.nm = 5.0
+  design.layers[2].error.nm = 7.0
+  light = head_on([552.0])
+  reflectance = spectrum(design, light)[0].reflectance
+
+  for digits in 3..=18 {
+    for side in [-1.0, 1.0] {
+      limit = reflectance + side * 0.1.powi(digits)
+      (min_reflectance, max_reflectance) = if is_upper { (0.0, limit) } else { (limit, 1.0) }
+      report = assess(design, [Requirement { light, min_reflectance, max_reflectance }])
+      expect report.ranking[0].sensitivity.share_of_margin < 1e-6
+    }
+  }
+}
+
 test "errors that tie overall keep the design's order, and name the first requirement" {
   design = on_glass([layer(titania, 50.0), layer(fluoride, 100.0)])
   requirement = Requirement { light: head_on([500.0]), max_reflectance: 0.9 }

@@ -58,6 +58,9 @@ pub fn Sensitivity.new(
     if is_failure { result.share_of_margin >= 1.0 } else { result.share_of_margin <= 1.0 }
   }
 
+  // Harm that may be only rounding never looks like the whole margin, however small that is.
+  claim if result.margin_used < 0.5e-9 { result.share_of_margin <= 0.5 }
+
   margin_used = margin - min(thinner.margin, thicker.margin)
   Sensitivity { source, thinner, thicker, margin_used, share_of_margin: share(margin_used, margin) }
 }
