@@ -30,8 +30,8 @@
 - A report is refused if it has no requirements, or one that has no samples or limits of 0 to 1.
 - A spectrum of no wavelengths or angles is empty. Bare glass and layers of no thickness are allowed.
 - A lower limit of 0 or an upper one of 1 is no limit, and no margin is measured to it.
-- If a design has no margin, an error's share of it is infinite. But one that does less than 1e-9 of
-  harm there has a share of 0, since that may be nothing but rounding.
+- If a design's margin is under 1e-9, an error's share of it is infinite. But one that does less
+  than 1e-9 of harm there has a share of 0, since that may be nothing but rounding.
 - If samples tie, the verdict prefers the design to a variation, and a thinner variation to a
   thicker one. Within one variation, it names the first angle and then the first wavelength listed.
 - If a verdict's errors tie, layers come before materials, each in the design's order.

@@ -13,7 +13,8 @@ pub data Sensitivity {
   // The design's margin less the smaller of those two. It's negative if both ends help.
   margin_used: F64,
   // That as a fraction of the design's margin, so over 1 is a failure. It's 0 if the error does no
-  // harm. With no margin to use, it's 0 for harm under the tolerance, and otherwise infinite.
+  // harm. A margin under the tolerance counts as none, and a share of that is 0 for harm under the
+  // tolerance, and otherwise infinite.
   share_of_margin: F64,
 }
 
@@ -24,11 +25,11 @@ pub spec fn Sensitivity.is_measured_from(self, margin: F64) -> Bool {
   claim if result { @is_comparable() }
 
   left = if @thinner.margin < @thicker.margin { @thinner.margin } else { @thicker.margin }
-  is_harmless = @margin_used <= 0.0 or (margin <= 0.0 and @margin_used < 1e-9)
+  is_harmless = @margin_used <= 0.0 or (margin < 1e-9 and @margin_used < 1e-9)
   @margin_used == margin - left
     and if is_harmless {
       @share_of_margin == 0.0
-    } else if margin > 0.0 {
+    } else if margin >= 1e-9 {
       @share_of_margin == @margin_used / margin
     } else {
       @share_of_margin == F64.infinity()
@@ -54,7 +55,8 @@ pub fn Sensitivity.new(
 
   // An error that takes a design past its limit never looks like one that leaves some margin.
   spec is_failure = thinner.margin < 0.0 or thicker.margin < 0.0
-  claim if 0.0 < margin <= 1.0 and -1.0 <= thinner.margin <= 1.0 and -1.0 <= thicker.margin <= 1.0 {
+  spec is_clear = 0.0 < margin <= 1.0 and (margin >= 1e-9 or result.margin_used >= 1e-9)
+  claim if is_clear and -1.0 <= thinner.margin <= 1.0 and -1.0 <= thicker.margin <= 1.0 {
     if is_failure { result.share_of_margin >= 1.0 } else { result.share_of_margin <= 1.0 }
   }
 
@@ -67,7 +69,7 @@ pub fn Sensitivity.new(
 
 fn share(used: F64, margin: F64) -> F64 {
   if used <= 0.0 { return 0.0 }
-  if margin > 0.0 { return used / margin }
+  if margin >= tolerance { return used / margin }
 
   // Rounding alone mustn't put a harmless error at the top of the ranking.
   if used < tolerance { 0.0 } else { F64.infinity() }

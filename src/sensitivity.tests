@@ -31,7 +31,9 @@ test "real harm to a design with no margin is an infinite share" {
 test "harm that may be rounding isn't an infinite share" {
   expect used_and_share(0.0, 0.0, -0.9e-9) == (0.9e-9, 0.0)
   expect used_and_share(0.0, 0.0, -1e-9) == (1e-9, F64.infinity())
-  expect used_and_share(1e-10, 1e-10, 0.0) == (1e-10, 1.0)
+  expect used_and_share(1e-10, 1e-10, 0.0) == (1e-10, 0.0)
+  expect used_and_share(1e-10, 1e-10, -0.5).1 == F64.infinity()
+  expect used_and_share(1e-9, 1e-9, 0.0) == (1e-9, 1.0)
 }
 
 test "the worst error is first, and ties keep their order" {
