@@ -112,6 +112,19 @@ test "no real job overflows" (
   expect assess(design, [Requirement { light, max_reflectance: 0.5 }]) succeeds
 }
 
+// A prism, a gap of air, and a film that can guide light along a substrate.
+fn coupler(gap_nm: F64, film_index: F64, film_nm: F64, substrate_index: F64) -> Design {
+  materials =
+    [1.0, 1.5, film_index, substrate_index].map(index => Material { index: :constant(index) })
+  layers: List<Layer> = [layer(air, gap_nm), layer(2, film_nm)]
+  Design { materials, incident_medium: glass, substrate: 3, layers }
+}
+
+test "a film that guides the light isn't refused as an overflow" {
+  light = Light { wavelengths_nm: [550.0], angles_deg: [54.0], polarization: :s }
+  expect spectrum(coupler(3000.0, 2.0, 44.948215168662024, 1.0), light)[0].reflectance == 1.0
+}
+
 expect describe(:bad_angle(90.0)) == "an angle of 90 degrees isn't at least 0 and under 90"
 
 test "a refusal's words say where to look, and for what" {
