@@ -1,3 +1,5 @@
+import math { pi, tau }
+
 import ./src/design { Layer, Material, ThicknessError }
 import ./src/light { Polarization }
 import ./src/problem { MissingIndex, Overflow }
@@ -123,6 +125,33 @@ fn coupler(gap_nm: F64, film_index: F64, film_nm: F64, substrate_index: F64) -> 
 test "a film that guides the light isn't refused as an overflow" {
   light = Light { wavelengths_nm: [550.0], angles_deg: [54.0], polarization: :s }
   expect spectrum(coupler(3000.0, 2.0, 44.948215168662024, 1.0), light)[0].reflectance == 1.0
+}
+
+test "beyond the critical angle all the light is reflected, even by a film that's tuned to it" (
+  polarization: Polarization,
+  gap: u8,
+  film: u8,
+  substrate: u8,
+  order: u8,
+) {
+  (film_index, substrate_index) = (1.5 + F64(film) / 100.0, 1.0 + F64(substrate) / 2000.0)
+  for degrees in 50..90 {
+    // This is the condition for a slab to guide a wave.
+    along = 1.5 * F64(degrees).to_radians().sin()
+    across = (film_index * film_index - along * along).sqrt()
+    var phase = pi * F64(order % 3)
+    for side in [1.0, substrate_index] {
+      weight = if polarization == :p { (film_index / side).powi(2) } else { 1.0 }
+      phase += (weight * (along * along - side * side).sqrt() / across).atan()
+    }
+
+    film_nm = phase / (tau / 550.0 * across)
+    design = coupler(100.0 * F64(gap), film_index, film_nm, substrate_index)
+    light = Light { wavelengths_nm: [550.0], angles_deg: [F64(degrees)], polarization }
+    point = spectrum(design, light)[0]
+    expect (point.reflectance, point.transmittance) == (1.0, 0.0)
+    expect assess(design, [Requirement { light, min_reflectance: 0.99 }]).has_enough_margin
+  }
 }
 
 expect describe(:bad_angle(90.0)) == "an angle of 90 degrees isn't at least 0 and under 90"
