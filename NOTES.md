@@ -27,6 +27,7 @@
 - An index under 0.1 or over 100 is refused.
 - A wavelength outside the measured points of a material that's in use is refused.
 - An error that's larger than its layer's thickness is refused, whether it's the layer's or shared.
+- A sample at the very center of a resonance that floating point can't resolve may be refused.
 - A report is refused if it has no requirements, or one that has no samples or limits of 0 to 1.
 - A spectrum of no wavelengths or angles is empty. Bare glass and layers of no thickness are allowed.
 - A lower limit of 0 or an upper one of 1 is no limit, and no margin is measured to it.

@@ -154,6 +154,13 @@ test "beyond the critical angle all the light is reflected, even by a film that'
   }
 }
 
+test "with a second gap the light may get through, and that resonance is too sharp to work out" {
+  var design = coupler(3000.0, 2.0, 44.948215168662024, 1.5)
+  design.layers.push(layer(air, 3000.0))
+  light = Light { wavelengths_nm: [550.0], angles_deg: [54.0], polarization: :s }
+  expect spectrum(design, light) fails :overflow(_)
+}
+
 expect describe(:bad_angle(90.0)) == "an angle of 90 degrees isn't at least 0 and under 90"
 
 test "a refusal's words say where to look, and for what" {

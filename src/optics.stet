@@ -68,18 +68,18 @@ fn Wave.matrix(self, film: Film) -> Matrix {
 }
 
 fn Wave.split_by(self, stack: Matrix) -> Split {
-  entry = @incident_normal / @weight(@incident_index)
-
-  // Beyond the critical angle the substrate's admittance is imaginary, and it takes no power.
+  // From the critical angle on, the substrate takes no power, and the films absorb none.
   squared = @normal_squared(@substrate_index)
-  exit = squared.abs().sqrt() / @weight(@substrate_index)
-  (exit_re, exit_im) = if squared < 0.0 { (0.0, -exit) } else { (exit, 0.0) }
+  if squared <= 0.0 { return Split { reflectance: 1.0, transmittance: 0.0 } }
+
+  entry = @incident_normal / @weight(@incident_index)
+  exit = squared.sqrt() / @weight(@substrate_index)
 
   // The reflected wave is the difference between the two fields along the front surface.
-  re = entry * (stack.a - stack.b * exit_im) - stack.d * exit_re
-  im = entry * stack.b * exit_re - stack.c - stack.d * exit_im
+  re = entry * stack.a - stack.d * exit
+  im = entry * stack.b * exit - stack.c
   reflected = re * re + im * im
-  transmitted = 4.0 * entry * exit_re * stack.scale * stack.scale
+  transmitted = 4.0 * entry * exit * stack.scale * stack.scale
 
   // Nothing is absorbed, so this equals the textbook's sum of the two fields. But near a sharp
   // resonance that one rounds differently from `reflected`, and can put the reflectance over 1.

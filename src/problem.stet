@@ -19,6 +19,7 @@ pub type Problem =
   | bad_wavelength(F64)
   | bad_angle(F64)
   | missing_index(MissingIndex)
+  // Floating point has no answer, for an absurd size or at the center of a very sharp resonance.
   | overflow(Overflow)
 
 pub Problem is Shown {
@@ -41,7 +42,7 @@ pub Problem is Shown {
       :bad_wavelength(nm) => "a wavelength of {nm} nm isn't positive and finite"
       :bad_angle(degrees) => "an angle of {degrees} degrees isn't at least 0 and under 90"
       :missing_index(at) => "materials[{at.material}] has no index at {at.wavelength_nm} nm"
-      :overflow(at) => "the numbers are too large or small to work with at {at.wavelength_nm} nm and {at.angle_deg} degrees"
+      :overflow(at) => "the numbers are too large or small, or a resonance is too sharp, at {at.wavelength_nm} nm and {at.angle_deg} degrees"
     }
   }
 }
