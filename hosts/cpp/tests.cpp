@@ -370,6 +370,16 @@ void an_unknown_polarization_does_not_abort() {
   }
 }
 
+void an_unknown_kind_of_problem_does_not_abort() {
+  try {
+    coating::describe({.kind = 99, .bad_index = 0});
+    CHECK(false);
+  } catch (const std::runtime_error&) {
+    const coating_Problem known = {.kind = coating_Problem_no_requirements, .bad_index = 0};
+    CHECK(coating::describe(known) == "there are no requirements");
+  }
+}
+
 }  // namespace
 
 int main() {
@@ -384,4 +394,5 @@ int main() {
   measurements_without_their_kind_are_refused();
   an_unknown_kind_of_index_does_not_abort();
   an_unknown_polarization_does_not_abort();
+  an_unknown_kind_of_problem_does_not_abort();
 }
