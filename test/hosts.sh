@@ -9,6 +9,9 @@ compile() {
     -pthread -o "dist/$1"
 }
 
+compile memory_tests
+dist/memory_tests
+
 compile tests
 dist/tests
 

@@ -1,22 +1,13 @@
 // Tests the built library as a C++ program sees it.
-#include <cstdio>
-#include <cstdlib>
 #include <list>
 #include <map>
 #include <random>
 #include <set>
 #include <thread>
 
+#include "check.hpp"
 #include "coating.hpp"
 #include "reference.hpp"
-
-#define CHECK(condition)                                                           \
-  do {                                                                             \
-    if (!(condition)) {                                                            \
-      std::fprintf(stderr, "%s:%d: failed: %s\n", __FILE__, __LINE__, #condition); \
-      std::exit(1);                                                                \
-    }                                                                              \
-  } while (false)
 
 namespace {
 
