@@ -45,8 +45,23 @@ struct Drop {
 // Owns a result. The lists inside it last only as long as this does.
 template <class T> using Owned = std::unique_ptr<T, Drop>;
 
+namespace detail {
+
+// Without coating_TRY, running out of memory or passing an unknown `kind` would abort the process.
+// With no heap, each result can be freed by itself, but a call that stops leaks what it held.
+template <class Call> auto attempt(Call call) {
+  decltype(call()) result;
+  if (coating_TRY(nullptr, result = call()) != coating_RETURNED) {
+    throw std::runtime_error(coating_stopped());
+  }
+
+  return result;
+}
+
+}  // namespace detail
+
 inline std::string describe(const coating_Problem& problem) {
-  Owned<coating_Text> text(new auto(coating_describe(&problem)));
+  Owned<coating_Text> text(new auto(detail::attempt([&] { return coating_describe(&problem); })));
   return {text->data, text->size};
 }
 
@@ -58,14 +73,8 @@ struct [[gnu::visibility("hidden")]] Refused : std::runtime_error {
 
 namespace detail {
 
-// Without coating_TRY, running out of memory or passing an unknown `kind` would abort the process.
-// With no heap, each result can be freed by itself, but a call that stops leaks what it held.
-template <class Result, class Call> auto run(int ok_kind, Call call) {
-  Result result;
-  if (coating_TRY(nullptr, result = call()) != coating_RETURNED) {
-    throw std::runtime_error(coating_stopped());
-  }
-
+template <class Call> auto run(int ok_kind, Call call) {
+  const auto result = attempt(call);
   if (result.kind != ok_kind) throw Refused(result.failed);
   return Owned<decltype(result.ok)>(new auto(result.ok));
 }
@@ -73,14 +82,14 @@ template <class Result, class Call> auto run(int ok_kind, Call call) {
 }  // namespace detail
 
 inline Owned<coating_PointList> spectrum(const coating_Design& design, const coating_Light& light) {
-  return detail::run<coating_PointListOrProblem>(coating_PointListOrProblem_ok, [&] {
+  return detail::run(coating_PointListOrProblem_ok, [&] {
     return coating_spectrum(&design, &light);
   });
 }
 
 inline Owned<coating_Report> assess(const coating_Design& design,
                                     std::span<const coating_Requirement> requirements) {
-  return detail::run<coating_ReportOrProblem>(coating_ReportOrProblem_ok, [&] {
+  return detail::run(coating_ReportOrProblem_ok, [&] {
     return coating_assess(&design, {requirements.data(), requirements.size()});
   });
 }

@@ -96,8 +96,8 @@ int main() {
   try {
     quote("Old coater", {.nm = 2, .fraction = 0.01}, {.nm = 0, .fraction = 0.02});
     quote("New coater", {.nm = 0.5, .fraction = 0.002}, {.nm = 0, .fraction = 0.005});
-  } catch (const coating::Refused& refused) {
-    std::fprintf(stderr, "can't quote: %s\n", refused.what());
+  } catch (const std::exception& error) {
+    std::fprintf(stderr, "can't quote: %s\n", error.what());
     return 1;
   }
 }
