@@ -9,8 +9,13 @@ using coating::lend;
 
 // The allocation that finds this at 0 fails. None does once it's negative.
 long allocations_left = -1;
+long blocks_in_use = 0;
 
-void* allocate(size_t size) { return allocations_left-- == 0 ? nullptr : std::calloc(1, size); }
+void* allocate(size_t size) {
+  if (allocations_left-- == 0) return nullptr;
+  blocks_in_use++;
+  return std::calloc(1, size);
+}
 
 void* resize(void* block, size_t size) {
   if (!block) return allocate(size);
@@ -18,7 +23,10 @@ void* resize(void* block, size_t size) {
 }
 
 // If this were inlined, GCC would warn of a `new` that ends in a `free`.
-[[gnu::noinline]] void release(void* block) { std::free(block); }
+[[gnu::noinline]] void release(void* block) {
+  if (block) blocks_in_use--;
+  std::free(block);
+}
 
 template <class Call> bool runs_out_of_memory(Call call) {
   try {
@@ -81,6 +89,10 @@ int main() {
 
   auto spectrum = [&] { CHECK(coating::spectrum(design, light)->size == 6); };
   auto assess = [&] { CHECK(coating::assess(design, requirements)->ranking.size == 21); };
+  const long blocks_before = blocks_in_use;
+  allocations_left = 20;
+  CHECK(runs_out_of_memory(assess) && blocks_in_use == blocks_before);
+
   fail_each_allocation(spectrum);
   fail_each_allocation(assess);
 
