@@ -41,9 +41,12 @@ template <class Call> bool runs_out_of_memory(Call call) {
 }
 
 template <class Call> void fail_each_allocation(Call call) {
+  const long blocks_before = blocks_in_use;
   for (long failing = 0;; failing++) {
     allocations_left = failing;
-    if (runs_out_of_memory(call)) continue;
+    const bool ran_out = runs_out_of_memory(call);
+    CHECK(blocks_in_use == blocks_before);
+    if (ran_out) continue;
 
     // The call only finishes once it has no allocation left to fail.
     CHECK(failing > 0 && allocations_left == 0);
@@ -89,10 +92,6 @@ int main() {
 
   auto spectrum = [&] { CHECK(coating::spectrum(design, light)->size == 6); };
   auto assess = [&] { CHECK(coating::assess(design, requirements)->ranking.size == 21); };
-  const long blocks_before = blocks_in_use;
-  allocations_left = 20;
-  CHECK(runs_out_of_memory(assess) && blocks_in_use == blocks_before);
-
   fail_each_allocation(spectrum);
   fail_each_allocation(assess);
 
