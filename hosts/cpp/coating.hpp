@@ -36,22 +36,29 @@ template <class List> auto items(const List& list) {
   return std::span<const std::remove_pointer_t<decltype(list.data)>>(list.data, list.size);
 }
 
-struct Drop {
-  void operator()(coating_Text* text) const { coating_drop_Text(text); delete text; }
-  void operator()(coating_PointList* list) const { coating_drop_PointList(list); delete list; }
-  void operator()(coating_Report* report) const { coating_drop_Report(report); delete report; }
+// Each call has a heap of its own, which holds everything that the library made for it.
+struct FreeHeap {
+  void operator()(coating_Heap* heap) const { coating_free_heap(heap); delete heap; }
 };
 
-// Owns a result. The lists inside it last only as long as this does.
+// coating.h hides its types from the dynamic linker, and a class that holds one has to match.
+struct [[gnu::visibility("hidden")]] Drop {
+  std::unique_ptr<coating_Heap, FreeHeap> heap;
+
+  template <class T> void operator()(T* result) { heap.reset(); delete result; }
+};
+
+// Owns a result. The lists inside it last only as long as this does, even after a `release`.
 template <class T> using Owned = std::unique_ptr<T, Drop>;
 
 namespace detail {
 
 // Without coating_TRY, running out of memory or passing an unknown `kind` would abort the process.
-// With no heap, each result can be freed by itself, but a call that stops leaks what it held.
 template <class Call> auto attempt(Call call) {
-  decltype(call()) result;
-  if (coating_TRY(nullptr, result = call()) != coating_RETURNED) {
+  Owned<decltype(call())> result(new decltype(call()));
+  auto& heap = result.get_deleter().heap;
+  heap.reset(new coating_Heap{});
+  if (coating_TRY(heap.get(), *result = call()) != coating_RETURNED) {
     throw std::runtime_error(coating_stopped());
   }
 
@@ -61,11 +68,10 @@ template <class Call> auto attempt(Call call) {
 }  // namespace detail
 
 inline std::string describe(const coating_Problem& problem) {
-  Owned<coating_Text> text(new auto(detail::attempt([&] { return coating_describe(&problem); })));
+  const auto text = detail::attempt([&] { return coating_describe(&problem); });
   return {text->data, text->size};
 }
 
-// coating.h hides its types from the dynamic linker, and a class that holds one has to match.
 struct [[gnu::visibility("hidden")]] Refused : std::runtime_error {
   explicit Refused(const coating_Problem& why) : runtime_error(describe(why)), problem(why) {}
   coating_Problem problem;
@@ -74,9 +80,9 @@ struct [[gnu::visibility("hidden")]] Refused : std::runtime_error {
 namespace detail {
 
 template <class Call> auto run(int ok_kind, Call call) {
-  const auto result = attempt(call);
-  if (result.kind != ok_kind) throw Refused(result.failed);
-  return Owned<decltype(result.ok)>(new auto(result.ok));
+  auto result = attempt(call);
+  if (result->kind != ok_kind) throw Refused(result->failed);
+  return Owned<decltype(result->ok)>(new auto(result->ok), std::move(result.get_deleter()));
 }
 
 }  // namespace detail

@@ -288,6 +288,22 @@ void threads_can_share_a_design() {
   }
 }
 
+void a_result_outlives_its_thread_and_a_later_call_that_stops() {
+  Job job(1, 10, 20, 3);
+  const coating_Requirement requirements[] = {{job.light(), 0, 0.5}};
+  coating::Owned<coating_Report> report;
+  std::jthread([&] {
+    report = coating::assess(job.design(), requirements);
+    try {
+      coating::describe({.kind = 99, .bad_index = 0});
+      CHECK(false);
+    } catch (const std::runtime_error&) {
+    }
+  }).join();
+
+  check_verdict(report->verdicts.data[0], job, requirements[0]);
+}
+
 void a_refusal_is_an_exception_that_says_why() {
   const std::vector<coating_IndexPoint> visible = {{400, 1.47}, {700, 1.45}};
   Job job(0, 0, 0, 1);
@@ -380,6 +396,7 @@ int main() {
   a_thousand_faint_layers_are_assessed();
   a_thousand_strong_layers_are_assessed();
   threads_can_share_a_design();
+  a_result_outlives_its_thread_and_a_later_call_that_stops();
   a_refusal_is_an_exception_that_says_why();
   one_bad_requirement_refuses_the_whole_report();
   measurements_without_their_kind_are_refused();
