@@ -6,7 +6,7 @@ must not panic
 
 import ./src/design { Design }
 import ./src/light { Light, LitDesign, Ray }
-import ./src/model { reflectance_of }
+import ./src/model { reflectance_of, split_of }
 import ./src/optics { Change }
 import ./src/problem { Problem }
 import ./src/report { Report }
@@ -31,6 +31,13 @@ export fn spectrum(design: Design, light: Light) -> List<Point> fails Problem {
   claim if succeeds {
     every point in result {
       identical(point.reflectance, reflectance_of(design, :as_designed, point.ray))
+    }
+  }
+
+  // Adding up would let a transmittance be out by 1e-9, which is more than a good mirror leaks.
+  claim if succeeds {
+    every point in result {
+      identical(point.transmittance, split_of(design, :as_designed, point.ray).transmittance)
     }
   }
 
@@ -60,6 +67,7 @@ fn point_at(design: Design, ray: Ray) -> Point fails Problem {
   claim if succeeds {
     identical(result.ray, ray)
       and identical(result.reflectance, reflectance_of(design, :as_designed, ray))
+      and identical(result.transmittance, split_of(design, :as_designed, ray).transmittance)
       and (result.reflectance + result.transmittance).is_near(1.0, 1e-9)
       and has_indexes_at(design, ray.wavelength_nm)
   }
