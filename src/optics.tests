@@ -62,12 +62,19 @@ test "light tunnels through a thin gap between two prisms, and not a thick one" 
 }
 
 test "a film at exactly its critical angle is like one beside it" {
-  // These make (n cos θ)² exactly 0 where the index is 1.
-  wave = Wave { ..from_air(each(Plane.all), 0.0), incident_index: 1.25, incident_normal: 0.75 }
-  expect wave.normal_squared(1.0) == 0.0
+  // These make (n cos θ)² exactly 0 in the film.
+  index = each(1.0, 2.0)
+  wave = Wave {
+    ..from_air(each(Plane.all), 0.0),
+    incident_index: 1.25 * index,
+    incident_normal: 0.75 * index,
+    substrate_index: glass * index,
+  }
 
-  exact = wave.split([Film { index: 1.0, thickness_nm: 200.0 }])
-  beside = wave.split([Film { index: 1.0 + each(-1e-12, 1e-12), thickness_nm: 200.0 }])
+  expect wave.normal_squared(index) == 0.0
+
+  exact = wave.split([Film { index, thickness_nm: 200.0 }])
+  beside = wave.split([Film { index: index + each(-1e-12, 1e-12), thickness_nm: 200.0 }])
   expect exact.reflectance.is_near(beside.reflectance, 1e-10)
 }
 
