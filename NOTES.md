@@ -3,7 +3,14 @@
 ## Open questions
 - **Should errors be tested together?** SPEC.md says to vary each layer and each material's shared
   error, so each is tested alone, at both ends of its range. In a real batch they all happen at
-  once, and can fail a design that has enough margin for each.
+  once, and can fail a design that has enough margin for each. The sample's new coater gets "quote
+  it" against 0.6%, yet reaches 0.655% with all of its errors at their worst ends.
+- **Should thicknesses inside an error's range be tested?** Only its ends are. At 552 nm, 195 ± 10 nm
+  of index 1.38 on 1.5 passes a limit of 3.99%, though 200 nm reflects 4%. More steps take more time.
+- **Should a sample be refused if rounding may move it by over 1e-9?** It's answered, so on a very
+  sharp resonance a design can pass by rounding. A 140-layer filter, about 1e-13 nm wide, gets 18.5%
+  at its center and passes a minimum of 10%, where the exact answer is 0.27%. Refusing is safer, but
+  would turn away a whole job of 1,000 layers when one sample lands on such a spike.
 - **Do customers limit a band's average?** A verdict has to name one worst wavelength and angle, so
   a limit applies to every sample, and there are no limits on averages.
 - **Does the back of the lens count?** It doesn't here. The results are for one coated surface.

@@ -59,10 +59,14 @@ int main() {
 
 Lengths are in nanometers, angles in degrees from the normal, and reflectances are fractions. **The
 first layer faces the light,** and the last is on the substrate. A material's index is a constant or
-a list of measured points. The generated dist/c/coating.h describes every field.
+a list of measured points. The generated dist/c/coating.h describes every field. One that you leave
+out is 0, so give a requirement with no upper limit a `max_reflectance` of 1. Keep a result in a
+variable while you loop over its lists, since they're freed with it.
 
 Bad input throws `coating::Refused`, which says what's wrong and where. The calls keep no state, so
 any thread may make them. A report on 200 layers of 5 materials at 2,000 samples takes about 0.3 s.
+A shared error costs time for every layer between its material's first and last, so hundreds of
+materials that each recur far apart are much slower.
 
 | Status | Meaning |
 |-|-|
@@ -78,7 +82,7 @@ says nothing of errors in combination, or of wavelengths, angles and thicknesses
 
 **Proved,** by the claims on `spectrum` and `assess` in [coating.stet](coating.stet):
 - A spectrum has one point for each wavelength and angle, in order, with the same reflectance that a
-  report uses for the design with no errors.
+  report uses for the design with no errors, and the transmittance from the same calculation.
 - Every layer and every deposited material is tested both too thin and too thick, at every sample.
   A layer's error moves that layer alone, and a shared one moves all of its material's layers, each
   by `nm` plus `fraction` of its thickness. The reflectance is that of a stack of those thicknesses,
@@ -93,24 +97,27 @@ says nothing of errors in combination, or of wavelengths, angles and thicknesses
 - The report's ranking has each error once, with the requirement where its share is largest. The
   largest share is first.
 - Input that makes no sense, as [sense.stet](src/sense.stet) defines it, is refused. All other input
-  is accepted, unless its numbers overflow. A refusal names a fault that the input really has.
+  is accepted, unless the formulas give no answer at some sample, which is refused as `overflow`.
+  Every other refusal names a fault that the input really has.
 
 It's also proved that no input makes the library's code panic. An enum value that isn't in the
-header still stops the call, and coating.hpp throws `std::runtime_error`. A lack of memory should
-do the same, but that isn't tested.
+header still stops the call, and coating.hpp throws `std::runtime_error`. A lack of memory throws
+that or `std::bad_alloc`, and the call frees what it held. Those two are only tested.
 
 **Where the proofs stop.** They take "reflectance" to mean what [model.stet](src/model.stet) works
 out, in floating point. It shares the optical formulas with the library, and the formula for an
 index between two measurements. So no proof says that those are right, or how much they round.
 
 **Checked on every call:** reflectance and transmittance add up to 1 within **1e-9**
-(`coating_tolerance`), at every sample of every variation. The formula conserves light, so this is
-there to refuse numbers that overflow. It isn't a bound on their accuracy.
+(`coating_tolerance`), at every sample of every variation. Both are worked out as fractions of their
+own sum, so this only catches a result that isn't a number. It says nothing of their accuracy.
 
 **Only tested:** the optical formulas, the formula between two measurements, that jobs of a real size
-don't overflow, how ties are settled, the wording of a refusal, and coating.hpp.
+get an answer, how ties are settled, the wording of a refusal, and coating.hpp.
 
 The tests use textbook cases, and compare spectra and whole reports with a
 [brute-force model](hosts/cpp/reference.hpp) that uses another method, on constant and measured
-indexes, and on requirements that each have their own light. They agree within 1e-11, except on
-resonances so sharp that the wavelength's last bit matters more. `test/hosts.sh` runs the C++ tests.
+indexes, and on requirements that each have their own light. They agree within 1e-11, except where an
+input's last bit matters more. Right at the substrate's critical angle, that can be worth over 1e-7.
+On a sharp enough resonance it can change the whole answer and its verdict, or leave no answer
+([NOTES.md](NOTES.md) has an example). `test/hosts.sh` runs the C++ tests.
