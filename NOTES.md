@@ -1,19 +1,7 @@
 # Notes
 
 ## Open questions
-- **Should errors be tested together?** SPEC.md says to vary each layer and each material's shared
-  error, so each is tested alone, at both ends of its range. In a real batch they all happen at
-  once, and can fail a design that has enough margin for each. The sample's new coater gets "quote
-  it" against 0.6%, yet reaches 0.655% with all of its errors at their worst ends.
-- **Should thicknesses inside an error's range be tested?** Only its ends are. At 552 nm, 195 ± 10 nm
-  of index 1.38 on 1.5 passes a limit of 3.99%, though 200 nm reflects 4%. More steps take more time.
-- **Should a sample be refused if rounding may move it by over 1e-9?** It's answered, so on a very
-  sharp resonance a design can pass by rounding. A 140-layer filter, about 1e-13 nm wide, gets 18.5%
-  at its center and passes a minimum of 10%, where the exact answer is 0.27%. Refusing is safer, but
-  would turn away a whole job of 1,000 layers when one sample lands on such a spike.
-- **Do customers limit a band's average?** A verdict has to name one worst wavelength and angle, so
-  a limit applies to every sample, and there are no limits on averages.
-- **Does the back of the lens count?** It doesn't here. The results are for one coated surface.
+None.
 
 ## Rules that must always hold
 1. **Light adds up.** Reflected and transmitted light add up to the incoming light, to within 1e-9
@@ -21,20 +9,30 @@
 2. **One verdict each.** Every requirement gets exactly one verdict, which names its worst sampled
    wavelength and angle.
 3. **No false pass.** A design that fails any tested thickness variation is never marked as having
-   enough margin.
+   enough margin. In an estimate, that includes every batch and every rerun.
 4. **Nothing is left out.** Every layer, and every material that a layer is made of, is tested both
    too thin and too thick.
-5. **The worst error comes first.** No error is ranked below one that uses less of the margin.
-   Across requirements, what counts is its largest share of any one requirement's margin.
+5. **The worst error comes first.** In a report, no error is ranked below one that uses less of the
+   margin. Across requirements, what counts is its largest share of any one requirement's margin. In
+   an estimate, no error is ranked below one whose removal would save fewer batches.
 6. **No guesses.** Input that makes no physical sense is refused with a reason. It never gets a
    verdict, and never crashes the quoting program.
+7. **A good batch is good.** A batch is counted good exactly when the thicknesses given for its
+   number meet every requirement, with every sample at least 1e-9 inside the limits.
+8. **The same luck.** An error's setting depends only on the seed, the spread, the batch's number
+   and which error it is.
 
 ## Other rules
-- One problem refuses the whole call. There are no partial reports.
+- One problem refuses the whole call. There are no partial reports or estimates.
 - An index under 0.1 or over 100 is refused.
 - A wavelength outside the measured points of a material that's in use is refused.
 - An error that's larger than its layer's thickness is refused, whether it's the layer's or shared.
-- A sample at the very center of a resonance that floating point can't resolve may be refused.
+- A sample at the very center of a resonance that floating point can't resolve may be refused. One
+  such sample, in any batch or rerun, refuses the whole estimate.
+- An estimate of a job that the report refuses gives the report's reason, whatever else is wrong.
+- A seed is any 64-bit integer, and may be 0 or negative.
+- An error is known by its layer's or its material's position, so its luck stays with that position.
+- An error of no size is still listed in an estimate, and saves 0 batches.
 - A report is refused if it has no requirements, or one that has no samples or limits of 0 to 1.
 - A spectrum of no wavelengths or angles is empty. Bare glass and layers of no thickness are allowed.
 - A lower limit of 0 or an upper one of 1 is no limit, and no margin is measured to it.
@@ -44,3 +42,6 @@
   thicker one. Within one variation, it names the first angle and then the first wavelength listed.
 - If a verdict's errors tie, layers come before materials, each in the design's order.
 - In the report's ranking, equal shares go by the margin used, and then by the requirements' order.
+- If an estimate's samples tie, it prefers the report's worst, then the earliest batch, a batch to
+  its reruns, and reruns with layers before materials, each in the design's order.
+- Errors that save as many batches as each other are in that order too.

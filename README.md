@@ -77,6 +77,7 @@ materials that each recur far apart are much slower.
 The tested variations are **one error at a time, at both ends of its range**: each layer's own, and
 each material's shared one, which moves all of its layers together. So a verdict isn't a yield. It
 says nothing of errors in combination, or of wavelengths, angles and thicknesses between samples.
+A limit applies to every sample, and never to a band's average. The back of the lens isn't counted.
 
 ## How far to trust it
 
@@ -119,5 +120,6 @@ The tests use textbook cases, and compare spectra and whole reports with a
 [brute-force model](hosts/cpp/reference.hpp) that uses another method, on constant and measured
 indexes, and on requirements that each have their own light. They agree within 1e-11, except where an
 input's last bit matters more. Right at the substrate's critical angle, that can be worth over 1e-7.
-On a sharp enough resonance it can change the whole answer and its verdict, or leave no answer
-([NOTES.md](NOTES.md) has an example). `test/hosts.sh` runs the C++ tests.
+On a sharp enough resonance it can change the whole answer and its verdict, or leave no answer. A
+140-layer filter, about 1e-13 nm wide, gets 18.5% at its center and passes a minimum of 10%, where
+the exact answer is 0.27%. `test/hosts.sh` runs the C++ tests.
