@@ -177,6 +177,7 @@ test "a refusal's words say where to look, and for what" {
     (Problem.bad_limits(7), "requirements[7] needs 0 <= min <= max <= 1"),
     (Problem.no_samples(7), "requirements[7] needs a wavelength and an angle"),
     (Problem.bad_wavelength(-5.0), "a wavelength of -5 nm"),
+    (Problem.bad_batch_number(-1), "a batch number of -1 isn't from 0 to 999999"),
   )
 
   expect describe(problem).starts_with(start)

@@ -1,3 +1,4 @@
+import ./batch { max_batches }
 import ./dispersion { max_index, min_index }
 
 pub data MissingIndex { material: Int, wavelength_nm: F64 }
@@ -21,6 +22,7 @@ pub type Problem =
   | missing_index(MissingIndex)
   // Floating point has no answer, for an absurd size or at the center of a very sharp resonance.
   | overflow(Overflow)
+  | bad_batch_number(Int)
 
 pub Problem is Shown {
   fn text(self) -> Text {
@@ -43,6 +45,7 @@ pub Problem is Shown {
       :bad_angle(degrees) => "an angle of {degrees} degrees isn't at least 0 and under 90"
       :missing_index(at) => "materials[{at.material}] has no index at {at.wavelength_nm} nm"
       :overflow(at) => "the numbers are too large or small, or a resonance is too sharp, at {at.wavelength_nm} nm and {at.angle_deg} degrees"
+      :bad_batch_number(number) => "a batch number of {number} isn't from 0 to {max_batches - 1}"
     }
   }
 }
