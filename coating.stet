@@ -4,19 +4,21 @@
 // A panic would abort the quoting program.
 must not panic
 
+import ./src/batch { Batch }
 import ./src/design { Design }
 import ./src/light { Light, LitDesign, Ray }
-import ./src/model { reflectance_of, split_of }
+import ./src/model { reflectance_of, split_of, thickness_of }
 import ./src/optics { Change }
 import ./src/problem { Problem }
 import ./src/report { Report }
 import ./src/requirement { Requirement }
 import ./src/sense {
-  can_shine_on, design_makes_sense, has_indexes_at, is_fault_at, is_fault_of_design,
-  is_fault_of_job, is_fault_of_light, is_fault_of_sample, job_makes_sense,
+  can_combine_errors, can_shine_on, design_makes_sense, has_indexes_at, is_fault_at,
+  is_fault_of_combining, is_fault_of_design, is_fault_of_job, is_fault_of_light, is_fault_of_sample,
+  job_makes_sense,
 }
 import ./src/sensitivity { is_ranked, is_ranked_overall }
-import ./src/variation { change_gives_variation }
+import ./src/variation { Variation, change_gives_variation }
 import ./src/verdict { deserved_status, judge, stays_within_limits }
 
 // The fractions of one ray's power that are reflected, and that enter the substrate.
@@ -132,6 +134,35 @@ export fn assess(design: Design, requirements: [Requirement]) -> Report fails Pr
 
   verdicts = requirements.map(requirement => judge(design, requirement))
   Report(verdicts, proof_only(design))
+}
+
+// Returns each layer's thickness in one trial batch, in nanometers and in the design's order.
+export fn batch_thicknesses(design: Design, batch: Batch) -> List<F64> fails Problem {
+  claim if succeeds {
+    result.size == design.layers.size
+      and every at, nm in result { identical(nm, thickness_of(design, :batch(batch), at)) }
+  }
+
+  // No batch calls for a negative thickness, even by rounding.
+  claim if succeeds {
+    every nm in result { nm >= 0.0 }
+  }
+
+  // **No guesses.**
+  spec is_numbered = 0 <= batch.number <= 999_999
+  claim succeeds == (design_makes_sense(design) and can_combine_errors(design) and is_numbered)
+
+  // The reason for a refusal is true.
+  claim if fails problem {
+    is_fault_of_design(problem, design)
+      or is_fault_of_combining(problem, design)
+      or (problem == :bad_batch_number(batch.number) and not is_numbered)
+  }
+
+  design.validate()
+  design.validate_combined_errors()
+  batch.validate()
+  Variation.batch(batch).thicknesses_nm(design)
 }
 
 // Says what's wrong in words, for a person to read.

@@ -1,5 +1,6 @@
 import math { pi, tau }
 
+import ./src/batch { Spread }
 import ./src/design { Layer, Material, ThicknessError }
 import ./src/light { Polarization }
 import ./src/problem { MissingIndex, Overflow }
@@ -177,6 +178,7 @@ test "a refusal's words say where to look, and for what" {
     (Problem.bad_limits(7), "requirements[7] needs 0 <= min <= max <= 1"),
     (Problem.no_samples(7), "requirements[7] needs a wavelength and an angle"),
     (Problem.bad_wavelength(-5.0), "a wavelength of -5 nm"),
+    (Problem.combined_errors_exceed_thickness(7), "layers[7] is thinner than its own error and"),
     (Problem.bad_batch_number(-1), "a batch number of -1 isn't from 0 to 999999"),
   )
 
@@ -263,4 +265,46 @@ test "limits that are percentages, reversed, absent or not numbers are refused" 
     each((0.0, 1.5), (0.6, 0.4), (-0.1, 0.5), (0.0, 1.0), (F64.nan(), 0.5), (0.5, F64.nan()))
   requirement = Requirement { light: head_on([500.0]), min_reflectance, max_reflectance }
   expect assess(on_glass([]), [requirement]) fails :bad_limits(0)
+}
+
+// One layer of fluoride, with an error of its own and a shared one.
+fn single_layer(
+  thickness_nm: F64,
+  own_nm: F64,
+  shared: ThicknessError = ThicknessError {},
+) -> Design {
+  var design = on_glass([layer(fluoride, thickness_nm)])
+  design.layers[0].error.nm = own_nm
+  design.materials[fluoride].shared_error = shared
+  design
+}
+
+test "two coaters have the same luck, and another seed has other luck" (
+  seed: i32,
+  number: u16,
+  spread: Spread,
+) {
+  batch = Batch { number, seed, spread }
+  coarse = single_layer(100.0, 5.0, ThicknessError { fraction: 0.05 })
+  fine = single_layer(100.0, 2.5, ThicknessError { fraction: 0.025 })
+  shift = batch_thicknesses(coarse, batch)[0] - 100.0
+  expect (batch_thicknesses(fine, batch)[0] - 100.0).is_near(shift / 2.0, 1e-13)
+  expect batch_thicknesses(coarse, Batch { ..batch, seed: batch.seed + 1 })
+    != batch_thicknesses(coarse, batch)
+}
+
+test "a batch's thicknesses are refused for errors that only fit one at a time, a bad design or a bad number" {
+  batch = Batch { number: 0, seed: 1, spread: :even }
+  shared = ThicknessError { nm: 5.0 }
+  var design = single_layer(10.0, 6.0, shared)
+  design.layers.insert(0, layer(fluoride, 10.0))
+  expect batch_thicknesses(design, batch) fails :combined_errors_exceed_thickness(1)
+  expect batch_thicknesses(single_layer(-1.0, 0.0), batch) fails :bad_thickness(0)
+
+  fitting = single_layer(10.0, 5.0, shared)
+  expect batch_thicknesses(fitting, batch).size == 1
+  expect batch_thicknesses(fitting, Batch {
+    ..batch,
+    number: each(-1, 1_000_000),
+  }) fails :bad_batch_number(_)
 }

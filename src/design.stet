@@ -2,7 +2,9 @@
 
 import ./dispersion { Dispersion }
 import ./problem { MissingIndex, Problem }
-import ./sense { design_makes_sense, has_index, is_fault_of_design }
+import ./sense {
+  can_combine_errors, design_makes_sense, has_index, is_fault_of_combining, is_fault_of_design,
+}
 
 // A layer may be too thin or too thick by `nm`, plus `fraction` of its designed thickness.
 pub data ThicknessError { nm: F64 = 0.0, fraction: F64 = 0.0 }
@@ -71,6 +73,19 @@ pub fn Design.validate(self) fails Problem {
     if not (layer.error.fits(layer) and @materials[layer.material].shared_error.fits(layer)) {
       fail :error_exceeds_thickness(at)
     }
+  }
+}
+
+// A batch has both of a layer's errors at once, so together they have to fit too.
+pub fn Design.validate_combined_errors(self) fails Problem {
+  proved require design_makes_sense(self)
+  claim succeeds == can_combine_errors(self)
+  claim if fails problem { is_fault_of_combining(problem, self) }
+
+  for at, layer in @layers {
+    own_nm = layer.error.nm_at(layer.thickness_nm)
+    shared_nm = @materials[layer.material].shared_error.nm_at(layer.thickness_nm)
+    if not own_nm + shared_nm <= layer.thickness_nm { fail :combined_errors_exceed_thickness(at) }
   }
 }
 

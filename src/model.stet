@@ -35,6 +35,8 @@ pub spec fn thickness_of(design: Design, variation: Variation, at: Int) -> F64 {
     :thicker(:layer(moved)) if moved == at => own
     :thinner(:material(moved)) if moved == layer.material => -shared
     :thicker(:material(moved)) if moved == layer.material => shared
+    :batch(batch) =>
+      own * batch.setting(:layer(at)) + shared * batch.setting(:material(layer.material))
     else => 0.0
   }
 

@@ -22,6 +22,8 @@ pub type Problem =
   | missing_index(MissingIndex)
   // Floating point has no answer, for an absurd size or at the center of a very sharp resonance.
   | overflow(Overflow)
+  // A layer's own and shared errors each fit, but a batch has both at once.
+  | combined_errors_exceed_thickness(Int)
   | bad_batch_number(Int)
 
 pub Problem is Shown {
@@ -45,6 +47,8 @@ pub Problem is Shown {
       :bad_angle(degrees) => "an angle of {degrees} degrees isn't at least 0 and under 90"
       :missing_index(at) => "materials[{at.material}] has no index at {at.wavelength_nm} nm"
       :overflow(at) => "the numbers are too large or small, or a resonance is too sharp, at {at.wavelength_nm} nm and {at.angle_deg} degrees"
+      :combined_errors_exceed_thickness(layer) =>
+        "layers[{layer}] is thinner than its own error and its material's shared one together"
       :bad_batch_number(number) => "a batch number of {number} isn't from 0 to {max_batches - 1}"
     }
   }

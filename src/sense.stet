@@ -83,6 +83,22 @@ pub spec fn is_fault_of_design(problem: Problem, design: Design) -> Bool {
   }
 }
 
+spec fn errors_fit_together(design: Design, layer: Layer) -> Bool {
+  material = design.materials.get(layer.material) else return true
+  (own, shared, nm) = (layer.error, material.shared_error, layer.thickness_nm)
+  (own.nm + own.fraction * nm) + (shared.nm + shared.fraction * nm) <= nm
+}
+
+pub spec fn can_combine_errors(design: Design) -> Bool {
+  every layer in design.layers { errors_fit_together(design, layer) }
+}
+
+pub spec fn is_fault_of_combining(problem: Problem, design: Design) -> Bool {
+  problem is :combined_errors_exceed_thickness(at)
+    and design.layers.get(at) is some(layer)
+    and not errors_fit_together(design, layer)
+}
+
 spec fn is_in_use(design: Design, material: Int) -> Bool {
   material == design.incident_medium
     or material == design.substrate

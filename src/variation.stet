@@ -2,17 +2,24 @@
 
 part proofs/variation
 
+import ./batch { Batch }
 import ./design { Design }
 import ./light { Ray }
 import ./model { end_of_moved, films_of, split_of, split_of_films, thickness_of }
 import ./optics { Change }
-import ./sense { design_makes_sense }
+import ./sense { can_combine_errors, design_makes_sense }
 
 // One process error: a layer's own, or the one that a material's layers share.
 pub type Source = layer(Int) | material(Int)
 
-// The design as it's meant to be, or with one error at an end of its range.
-pub type Variation = as_designed | thinner(Source) | thicker(Source)
+pub type Variation =
+  | as_designed
+  // One error is at the thin end of its range.
+  | thinner(Source)
+  // One error is at the thick end of its range.
+  | thicker(Source)
+  // Every error is at its setting in this batch. A report never has this.
+  | batch(Batch)
 
 pub spec fn Source.is_in(self, design: Design) -> Bool {
   match self {
@@ -21,10 +28,12 @@ pub spec fn Source.is_in(self, design: Design) -> Bool {
   }
 }
 
+// Whether a report tests it.
 pub spec fn Variation.is_tested(self, design: Design) -> Bool {
   match self {
     :as_designed => true
     :thinner(source) | :thicker(source) => source.is_in(design)
+    :batch(_) => false
   }
 }
 
@@ -90,13 +99,17 @@ fn Variation.thickness_nm(self, design: Design, at: Int) -> F64 {
       :as_designed => result == design.layers[at].thickness_nm
       :thinner(_) => 0.0 <= result <= design.layers[at].thickness_nm
       :thicker(_) => result >= design.layers[at].thickness_nm
+      :batch(_) => result >= 0.0 or not can_combine_errors(design)
     }
   }
 
+  (own, shared) = (Source.layer(at), Source.material(design.layers[at].material))
   shift = match self {
     :as_designed => 0.0
     :thinner(source) => -source.error_nm(design, at)
     :thicker(source) => source.error_nm(design, at)
+    :batch(batch) => own.error_nm(design, at) * batch.setting(own)
+      + shared.error_nm(design, at) * batch.setting(shared)
   }
 
   // A layer that doesn't move keeps every bit of its thickness, even if that's -0.
@@ -106,6 +119,8 @@ fn Variation.thickness_nm(self, design: Design, at: Int) -> F64 {
 
 pub fn Variation.thicknesses_nm(self, design: Design) -> List<F64> {
   proved require design.has_its_materials()
+  claim result.size == design.layers.size
+  claim every at, nm in result { identical(nm, thickness_of(design, self, at)) }
 
   List.filled_by(design.layers.size, at => @thickness_nm(design, at))
 }

@@ -1,5 +1,5 @@
 import ./design { ThicknessError }
-import ./samples { fluoride, layer, on_glass, titania }
+import ./samples { fluoride, glass, layer, on_glass, titania }
 
 fn sandwich() -> Design {
   var design = on_glass([layer(titania, 16.0), layer(fluoride, 40.0), layer(titania, 80.0)])
@@ -30,4 +30,22 @@ test "a shared error moves all of its material's layers together" {
 test "a layer of -0 nm doesn't move" {
   design = on_glass([layer(fluoride, -0.0)])
   expect Variation.thicker(:layer(0)).thicknesses_nm(design)[0].bits() == (-0.0).bits()
+}
+
+test "in a batch, each error moves its layers by its designed size times its setting" (
+  batch: Batch,
+) {
+  (own, shared) = (batch.setting(:layer(0)), batch.setting(:material(titania)))
+  expect Variation.batch(batch).thicknesses_nm(sandwich())
+    == [16.0 + (5.0 * own + 2.5 * shared), 40.0, 80.0 + 10.5 * shared]
+}
+
+test "more layers and materials don't change the others' luck" (batch: Batch) {
+  var longer = sandwich()
+  longer.layers.push(layer(glass, 30.0))
+  longer.layers[3].error.nm = 2.0
+  longer.materials[glass].shared_error.nm = 2.0
+
+  variation = Variation.batch(batch)
+  expect variation.thicknesses_nm(longer)[..3] == variation.thicknesses_nm(sandwich())
 }

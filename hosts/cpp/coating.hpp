@@ -100,4 +100,11 @@ inline Owned<coating_Report> assess(const coating_Design& design,
   });
 }
 
+inline Owned<coating_F64List> batch_thicknesses(const coating_Design& design,
+                                                const coating_Batch& batch) {
+  return detail::run(coating_F64ListOrProblem_ok, [&] {
+    return coating_batch_thicknesses(&design, &batch);
+  });
+}
+
 }  // namespace coating
