@@ -18,7 +18,7 @@ import ./src/sense {
   job_makes_sense,
 }
 import ./src/sensitivity { is_ranked, is_ranked_overall }
-import ./src/variation { Variation, change_gives_variation }
+import ./src/variation { Baseline, Variation, change_gives_variation }
 import ./src/verdict { deserved_status, judge, stays_within_limits }
 
 // The fractions of one ray's power that are reflected, and that enter the substrate.
@@ -60,11 +60,14 @@ export fn spectrum(design: Design, light: Light) -> List<Point> fails Problem {
   }
 
   design.validate()
-  light.rays().map(ray => point_at(design, ray))
+  baseline = Baseline(design, :as_designed)
+  light.rays().map(ray => point_at(design, baseline, ray))
 }
 
-fn point_at(design: Design, ray: Ray) -> Point fails Problem {
-  proved require design_makes_sense(design)
+fn point_at(design: Design, baseline: Baseline, ray: Ray) -> Point fails Problem {
+  proved require design_makes_sense(design),
+    baseline.is_of(design),
+    baseline.variation == :as_designed
   claim if fails problem { is_fault_at(problem, design, :as_designed, ray) }
   claim if succeeds {
     identical(result.ray, ray)
@@ -75,7 +78,7 @@ fn point_at(design: Design, ray: Ray) -> Point fails Problem {
   }
 
   proof change_gives_variation(design, :as_designed, Change {}, ray)
-  split = LitDesign(design, ray).split(Change {})
+  split = LitDesign(design, baseline, ray).split(Change {})
   Point { ray, reflectance: split.reflectance, transmittance: split.transmittance }
 }
 

@@ -49,3 +49,10 @@ fn draw_bell(edit rng: random.Rng) -> F64 {
     if -1.0 <= setting <= 1.0 { return setting }
   }
 }
+
+// A batch that's tried again with one error's setting at 0, and the others' unchanged.
+pub data Rerun { batch: Batch, without: Source }
+
+pub fn Rerun.setting(self, source: Source) -> F64 {
+  if source == @without { 0.0 } else { @batch.setting(source) }
+}

@@ -8,6 +8,7 @@ import ./problem { Overflow, Problem }
 import ./sense {
   design_makes_sense, has_indexes_at, is_fault_at, is_fault_of_light, light_makes_sense,
 }
+import ./variation { Baseline, Variation }
 
 // Reflectance and transmittance always add up to 1 within this much.
 export const tolerance = 1e-9
@@ -87,46 +88,49 @@ pub fn Light.rays(self) -> List<Ray> fails Problem {
   rays
 }
 
-// A design with one ray shining on it, which has a passage for each of the ray's planes.
+// A design or a batch with one ray shining on it, which has a passage for each of the ray's planes.
 pub type LitDesign {
   pub readonly design: ProofOnly<Design>,
+  pub readonly baseline: ProofOnly<Variation>,
   pub readonly ray: Ray,
   passages: List<Passage>,
 }
   claim every passage in @passages {
-    identical(passage.films[..], films_of(@design, :as_designed, @ray))
+    identical(passage.films[..], films_of(@design, @baseline, @ray))
   }
   claim @passages.size == @ray.polarization.planes().size
     and every at, plane in @ray.polarization.planes() {
       identical(@passages[at].wave, wave_of(@design, plane, @ray))
     }
 
-pub fn LitDesign.new(design: Design, ray: Ray) -> LitDesign fails Problem {
-  proved require design_makes_sense(design)
+pub fn LitDesign.new(design: Design, baseline: Baseline, ray: Ray) -> LitDesign fails Problem {
+  proved require design_makes_sense(design), baseline.is_of(design)
   claim if succeeds { has_indexes_at(design, ray.wavelength_nm) }
-  claim if fails problem { is_fault_at(problem, design, :as_designed, ray) }
+  claim if fails problem { is_fault_at(problem, design, baseline.variation, ray) }
   claim if succeeds {
-    identical(result.design, design) and identical(result.ray, ray)
+    identical(result.design, design)
+      and identical(result.baseline, baseline.variation)
+      and identical(result.ray, ray)
   }
 
   incident = design.index_of(design.incident_medium, ray.wavelength_nm)
   substrate = design.index_of(design.substrate, ray.wavelength_nm)
-  films = design.layers.map(layer => Film {
-    index: design.index_of(layer.material, ray.wavelength_nm),
-    thickness_nm: layer.thickness_nm,
+  films = List.filled_by(design.layers.size, at => Film {
+    index: design.index_of(design.layers[at].material, ray.wavelength_nm),
+    thickness_nm: baseline.thicknesses_nm[at],
   })
 
   passages = ray.polarization.planes().map(plane => {
     Passage(Wave(plane, ray.wavelength_nm, ray.angle_deg, incident, substrate), films)
   })
 
-  LitDesign { design: proof_only(design), ray, passages }
+  LitDesign { design: proof_only(design), baseline: proof_only(baseline.variation), ray, passages }
 }
 
 pub fn LitDesign.split(self, change: Change) -> Split fails Problem {
   proved require change.end() <= @design.layers.size
-  spec films = change.applied_to(films_of(@design, :as_designed, @ray))
-  spec plain = split_of_films(@design, films, change.end(), @ray)
+  spec films = change.applied_to(films_of(@design, @baseline, @ray))
+  spec plain = split_of_films(@design, films, change.seam(), @ray)
   claim if succeeds { identical(result, plain) and adds_up(result) }
   claim if fails problem {
     not adds_up(plain) and identical(problem, :overflow(Overflow {

@@ -1,11 +1,11 @@
 // What the claims mean by a variation's reflectance. It works out one sample from scratch, and has
-// its own rule for the thicknesses. It shares the optical formulas and the lookup of an index with
-// the code, so the claims say nothing of whether those are good physics.
+// its own rule for the thicknesses. It shares the optical formulas, the lookup of an index and the
+// draw of a setting with the code, so the claims say nothing of whether those are right.
 
 import ./design { Design }
 import ./light { Ray }
 import ./optics { Film, Plane, Split, Wave }
-import ./variation { Variation }
+import ./variation { Source, Variation }
 
 pub spec fn reflectance_of(design: Design, variation: Variation, ray: Ray) -> F64 {
   split_of(design, variation, ray).reflectance
@@ -13,8 +13,7 @@ pub spec fn reflectance_of(design: Design, variation: Variation, ray: Ray) -> F6
 
 pub spec fn split_of(design: Design, variation: Variation, ray: Ray) -> Split {
   opaque
-  seam = end_of_moved(design, variation, design.layers.size)
-  split_of_films(design, films_of(design, variation, ray), seam, ray)
+  split_of_films(design, films_of(design, variation, ray), seam_of(design, variation), ray)
 }
 
 // A layer's error moves that layer alone, and a shared one moves every layer of its material.
@@ -37,14 +36,32 @@ pub spec fn thickness_of(design: Design, variation: Variation, at: Int) -> F64 {
     :thicker(:material(moved)) if moved == layer.material => shared
     :batch(batch) =>
       own * batch.setting(:layer(at)) + shared * batch.setting(:material(layer.material))
+    :rerun(rerun) => {
+      (own_error, shared_error) = (Source.layer(at), Source.material(layer.material))
+      own * (if rerun.without == own_error { 0.0 } else { rerun.batch.setting(own_error) })
+        + shared
+          * (if rerun.without == shared_error { 0.0 } else { rerun.batch.setting(shared_error) })
+    }
     else => 0.0
   }
 
   if shift == 0.0 { layer.thickness_nm } else { layer.thickness_nm + shift }
 }
 
-// The position just after the last layer that moves, of the first `count`.
-pub spec fn end_of_moved(design: Design, variation: Variation, count: Int) -> Int {
+// Where the products from the two ends meet, which only affects the rounding. It's 0 for a
+// spectrum, and so it is for a batch, and for any variation that has the design's thicknesses.
+pub spec fn seam_of(design: Design, variation: Variation) -> Int {
+  claim 0 <= result <= design.layers.size
+
+  is_as_designed = every at, layer in design.layers {
+    thickness_of(design, variation, at) == layer.thickness_nm
+  }
+
+  if is_as_designed { 0 } else { end_of_moved(design, variation, design.layers.size) }
+}
+
+// The position just after the last layer that moves from its baseline, of the first `count`.
+spec fn end_of_moved(design: Design, variation: Variation, count: Int) -> Int {
   require 0 <= count <= design.layers.size
   claim 0 <= result <= count
   claim result == 0 or is_moved(design, variation, result - 1)
@@ -55,7 +72,7 @@ pub spec fn end_of_moved(design: Design, variation: Variation, count: Int) -> In
 }
 
 spec fn is_moved(design: Design, variation: Variation, at: Int) -> Bool {
-  design.layers.get(at) is some(layer) and layer.thickness_nm != thickness_of(design, variation, at)
+  thickness_of(design, variation.baseline(), at) != thickness_of(design, variation, at)
 }
 
 pub spec fn films_of(design: Design, variation: Variation, ray: Ray) -> [Film] {

@@ -10,7 +10,7 @@ import ./sense {
   can_shine_on, has_indexes_at, has_samples, is_fault_at, is_fault_of_requirement,
   is_fault_of_sample, is_fault_of_testing, limits_make_sense,
 }
-import ./variation { Trial, Variation, can_try, change_gives_variation }
+import ./variation { Baseline, Trial, Variation, can_try, change_gives_variation }
 
 // At each wavelength and angle of the light, the reflectance has to be within these limits. They're
 // fractions, so 0.005 is 0.5%.
@@ -128,18 +128,26 @@ pub spec fn Requirement.is_met(self, design: Design, variation: Variation) -> Bo
   }
 }
 
-fn Requirement.samples_at(self, ray: Ray, design: Design, trials: [Trial]) -> List<Sample>
-    fails Problem {
-  proved require can_try(design, trials), @is_valid(), @light.has(ray)
+fn Requirement.samples_at(
+  self,
+  ray: Ray,
+  design: Design,
+  baseline: Baseline,
+  trials: [Trial],
+) -> List<Sample> fails Problem {
+  proved require can_try(design, baseline, trials), @is_valid(), @light.has(ray)
   claim if succeeds { has_indexes_at(design, ray.wavelength_nm) }
-  claim if fails problem { is_fault_of_testing(problem, design, @light) }
+  claim if fails problem {
+    is_fault_of_testing(problem, design, baseline.variation, @light)
+  }
+
   claim if succeeds {
     result.size == trials.size and every at, sample in result {
       identical(sample.ray, ray) and @is_true_sample(design, trials[at].variation, sample)
     }
   }
 
-  lit = LitDesign(design, ray)
+  lit = LitDesign(design, baseline, ray)
   trials.map(trial => {
     proof change_gives_variation(design, trial.variation, trial.change, ray)
     reflectance = lit.split(trial.change).reflectance
@@ -148,18 +156,25 @@ fn Requirement.samples_at(self, ray: Ray, design: Design, trials: [Trial]) -> Li
 }
 
 // Returns the sample with the least margin for each trial, or the first of several that tie.
-pub fn Requirement.worst_samples(self, design: Design, trials: [Trial]) -> List<Sample>
-    fails Problem {
-  proved require can_try(design, trials), @is_valid()
+pub fn Requirement.worst_samples(
+  self,
+  design: Design,
+  baseline: Baseline,
+  trials: [Trial],
+) -> List<Sample> fails Problem {
+  proved require can_try(design, baseline, trials), @is_valid()
   claim if succeeds { can_shine_on(design, @light) }
-  claim if fails problem { is_fault_of_testing(problem, design, @light) }
+  claim if fails problem {
+    is_fault_of_testing(problem, design, baseline.variation, @light)
+  }
+
   claim if succeeds { result.size == trials.size }
   claim if succeeds {
     every at, sample in result { @is_worst_sample(design, trials[at].variation, sample) }
   }
 
   rays = @light.rays()
-  var worst = @samples_at(rays[0], design, trials)
+  var worst = @samples_at(rays[0], design, baseline, trials)
   for next in 1..rays.size {
     invariant every at, sample in worst { @is_true_sample(design, trials[at].variation, sample) }
     invariant every at, sample in worst {
@@ -168,7 +183,7 @@ pub fn Requirement.worst_samples(self, design: Design, trials: [Trial]) -> List<
       }
     }
 
-    keep_worse(edit worst, @samples_at(rays[next], design, trials))
+    keep_worse(edit worst, @samples_at(rays[next], design, baseline, trials))
   }
 
   worst

@@ -203,13 +203,19 @@ pub spec fn is_fault_of_requirement(
   }
 }
 
-pub spec fn is_fault_of_testing(problem: Problem, design: Design, light: Light) -> Bool {
+pub spec fn is_fault_of_testing(
+  problem: Problem,
+  design: Design,
+  baseline: Variation,
+  light: Light,
+) -> Bool {
   opaque
 
   claim if result { problem is :overflow(_) or not can_shine_on(design, light) }
 
   is_fault_of_light(problem, light) or any variation: Variation {
-    variation.is_tested(design) and is_fault_of_sample(problem, design, variation, light)
+    variation.is_tested_with(design, baseline)
+      and is_fault_of_sample(problem, design, variation, light)
   }
 }
 
@@ -226,6 +232,6 @@ pub spec fn is_fault_of_job(problem: Problem, design: Design, requirements: [Req
     or (problem is :no_requirements and requirements.size == 0)
     or any at, requirement in requirements {
       is_fault_of_requirement(problem, at, requirement)
-        or is_fault_of_testing(problem, design, requirement.light)
+        or is_fault_of_testing(problem, design, :as_designed, requirement.light)
     }
 }

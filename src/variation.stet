@@ -2,10 +2,10 @@
 
 part proofs/variation
 
-import ./batch { Batch }
+import ./batch { Batch, Rerun }
 import ./design { Design }
 import ./light { Ray }
-import ./model { end_of_moved, films_of, split_of, split_of_films, thickness_of }
+import ./model { films_of, seam_of, split_of, split_of_films, thickness_of }
 import ./optics { Change }
 import ./sense { can_combine_errors, design_makes_sense }
 
@@ -20,6 +20,8 @@ pub type Variation =
   | thicker(Source)
   // Every error is at its setting in this batch. A report never has this.
   | batch(Batch)
+  // All but one of them are. A report never has this either.
+  | rerun(Rerun)
 
 pub spec fn Source.is_in(self, design: Design) -> Bool {
   match self {
@@ -33,8 +35,31 @@ pub spec fn Variation.is_tested(self, design: Design) -> Bool {
   match self {
     :as_designed => true
     :thinner(source) | :thicker(source) => source.is_in(design)
-    :batch(_) => false
+    :batch(_) | :rerun(_) => false
   }
+}
+
+// The design or the batch that it's one error away from, at most.
+pub spec fn Variation.baseline(self) -> Variation {
+  match self {
+    :as_designed | :thinner(_) | :thicker(_) => :as_designed
+    :batch(batch) => :batch(batch)
+    :rerun(rerun) => :batch(rerun.batch)
+  }
+}
+
+// Returns the error in which it differs from its baseline.
+fn Variation.changed_error(self) -> Source? {
+  match self {
+    :as_designed | :batch(_) => none
+    :thinner(source) | :thicker(source) => source
+    :rerun(rerun) => rerun.without
+  }
+}
+
+pub spec fn Variation.is_tested_with(self, design: Design, baseline: Variation) -> Bool {
+  @baseline() == baseline
+    and if @changed_error() is some(source) { source.is_in(design) } else { true }
 }
 
 // Whether these are all of the design's errors, and each is here just once.
@@ -75,6 +100,12 @@ pub fn sources(design: Design) -> List<Source> {
   found
 }
 
+fn Source.moves(self, design: Design, at: Int) -> Bool {
+  proved require 0 <= at < design.layers.size
+
+  self == :layer(at) or self == :material(design.layers[at].material)
+}
+
 // Returns how far this error can move one layer.
 fn Source.error_nm(self, design: Design, at: Int) -> F64 {
   proved require design.has_its_materials(), 0 <= at < design.layers.size
@@ -99,7 +130,7 @@ fn Variation.thickness_nm(self, design: Design, at: Int) -> F64 {
       :as_designed => result == design.layers[at].thickness_nm
       :thinner(_) => 0.0 <= result <= design.layers[at].thickness_nm
       :thicker(_) => result >= design.layers[at].thickness_nm
-      :batch(_) => result >= 0.0 or not can_combine_errors(design)
+      :batch(_) | :rerun(_) => result >= 0.0 or not can_combine_errors(design)
     }
   }
 
@@ -110,6 +141,8 @@ fn Variation.thickness_nm(self, design: Design, at: Int) -> F64 {
     :thicker(source) => source.error_nm(design, at)
     :batch(batch) => own.error_nm(design, at) * batch.setting(own)
       + shared.error_nm(design, at) * batch.setting(shared)
+    :rerun(rerun) => own.error_nm(design, at) * rerun.setting(own)
+      + shared.error_nm(design, at) * rerun.setting(shared)
   }
 
   // A layer that doesn't move keeps every bit of its thickness, even if that's -0.
@@ -125,31 +158,72 @@ pub fn Variation.thicknesses_nm(self, design: Design) -> List<F64> {
   List.filled_by(design.layers.size, at => @thickness_nm(design, at))
 }
 
-// Whether the change gives every layer its thickness in this variation.
+// The design or a batch, which trials are worked out from. Its thicknesses are the same for every
+// ray.
+pub data Baseline { variation: Variation, thicknesses_nm: List<F64> }
+
+pub spec fn Baseline.is_of(self, design: Design) -> Bool {
+  @variation.baseline() == @variation
+    and @thicknesses_nm.size == design.layers.size
+    and every at, nm in @thicknesses_nm { identical(nm, thickness_of(design, @variation, at)) }
+}
+
+pub fn Baseline.new(design: Design, variation: Variation) -> Baseline {
+  proved require design.has_its_materials(), variation.baseline() == variation
+  claim result.variation == variation and result.is_of(design)
+
+  Baseline { variation, thicknesses_nm: variation.thicknesses_nm(design) }
+}
+
+// Whether this change to its baseline gives every layer its thickness in this variation.
 pub spec fn Variation.is_made_by(self, design: Design, change: Change) -> Bool {
   opaque
 
   claim if result { change.end() <= design.layers.size }
 
-  change.end() == end_of_moved(design, self, design.layers.size)
-    and every at, layer in design.layers {
-      identical(change.thickness_at(at, layer.thickness_nm), thickness_of(design, self, at))
+  change.end() <= design.layers.size
+    and change.seam() == seam_of(design, self)
+    and every at in 0..design.layers.size {
+      identical(
+        change.thickness_at(at, thickness_of(design, @baseline(), at)),
+        thickness_of(design, self, at),
+      )
     }
 }
 
-// A variation with the change that it makes, which is the same for every ray.
+// A variation with the change that it makes to its baseline, which is the same for every ray.
 pub data Trial { variation: Variation, change: Change }
 
-pub fn Trial.new(design: Design, variation: Variation) -> Trial {
-  proved require design.has_its_materials()
+pub fn Trial.new(design: Design, baseline: Baseline, variation: Variation) -> Trial {
+  proved require design.has_its_materials(), baseline.is_of(design)
+  proved require variation.baseline() == baseline.variation
   claim result.variation == variation and variation.is_made_by(design, result.change)
 
-  designed = design.layers.map(layer => layer.thickness_nm)
-  Trial { variation, change: Change.between(designed, variation.thicknesses_nm(design)) }
+  after = baseline.changed_to(design, variation)
+  change = Change.between(baseline.thicknesses_nm, after)
+  is_as_designed = every at, layer in design.layers { after[at] == layer.thickness_nm }
+  if not is_as_designed { return Trial { variation, change } }
+
+  // A rerun without the only error is the design again, and has to round the same way to tie with
+  // it.
+  Trial { variation, change: Change { thicknesses_nm: after[..change.end()], is_from_back: true } }
 }
 
-pub spec fn can_try(design: Design, trials: [Trial]) -> Bool {
-  design_makes_sense(design) and every trial in trials {
-    trial.variation.is_tested(design) and trial.variation.is_made_by(design, trial.change)
+// Only the layers that move are worked out again, or each rerun would draw all of its settings.
+fn Baseline.changed_to(self, design: Design, variation: Variation) -> List<F64> {
+  proved require design.has_its_materials(), @is_of(design), variation.baseline() == @variation
+  claim result.size == design.layers.size
+  claim every at, nm in result { identical(nm, thickness_of(design, variation, at)) }
+
+  source = variation.changed_error() else return @thicknesses_nm
+  List.filled_by(design.layers.size, at => {
+    if source.moves(design, at) { variation.thickness_nm(design, at) } else { @thicknesses_nm[at] }
+  })
+}
+
+pub spec fn can_try(design: Design, baseline: Baseline, trials: [Trial]) -> Bool {
+  design_makes_sense(design) and baseline.is_of(design) and every trial in trials {
+    trial.variation.is_tested_with(design, baseline.variation)
+      and trial.variation.is_made_by(design, trial.change)
   }
 }

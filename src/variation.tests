@@ -49,3 +49,19 @@ test "more layers and materials don't change the others' luck" (batch: Batch) {
   variation = Variation.batch(batch)
   expect variation.thicknesses_nm(longer)[..3] == variation.thicknesses_nm(sandwich())
 }
+
+test "a rerun leaves out one error, and keeps the others' settings" (batch: Batch) {
+  (own, shared) = (batch.setting(:layer(0)), batch.setting(:material(titania)))
+  expect Variation.rerun(Rerun { batch, without: :layer(0) }).thicknesses_nm(sandwich())
+    == [16.0 + 2.5 * shared, 40.0, 80.0 + 10.5 * shared]
+  expect Variation.rerun(Rerun { batch, without: :material(titania) }).thicknesses_nm(sandwich())
+    == [16.0 + 5.0 * own, 40.0, 80.0]
+}
+
+test "a rerun's trial changes only what its error moved" (batch: Batch) {
+  baseline = Baseline(sandwich(), :batch(batch))
+  (without, size) = each((Source.layer(0), 1), (Source.layer(1), 0), (Source.material(titania), 3))
+  variation = Variation.rerun(Rerun { batch, without })
+  expect Trial(sandwich(), baseline, variation).change
+    == Change { thicknesses_nm: variation.thicknesses_nm(sandwich())[..size] }
+}

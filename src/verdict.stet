@@ -8,7 +8,7 @@ import ./problem { Problem }
 import ./requirement { Requirement, Sample, leaves_less, margin_means_met }
 import ./sense { can_shine_on, design_makes_sense, is_fault_of_testing }
 import ./sensitivity { Sensitivity, is_ranked, rank }
-import ./variation { Source, Trial, Variation, has_each_error_once, sources }
+import ./variation { Baseline, Source, Trial, Variation, has_each_error_once, sources }
 
 pub type Status =
   // The design is outside the limits even with no errors.
@@ -93,7 +93,10 @@ pub spec fn deserved_status(design: Design, requirement: Requirement) -> Status 
 pub fn judge(design: Design, requirement: Requirement) -> Verdict fails Problem {
   proved require design_makes_sense(design), requirement.is_valid()
   claim if succeeds { can_shine_on(design, requirement.light) }
-  claim if fails problem { is_fault_of_testing(problem, design, requirement.light) }
+  claim if fails problem {
+    is_fault_of_testing(problem, design, :as_designed, requirement.light)
+  }
+
   claim if succeeds { result.names_the_worst(design, requirement) }
   claim if succeeds {
     (result.status == :enough_margin) == (result.worst.margin >= 1e-9)
@@ -158,15 +161,19 @@ fn try_each(design: Design, requirement: Requirement, variations: [Variation]) -
   }
 
   claim if succeeds { can_shine_on(design, requirement.light) }
-  claim if fails problem { is_fault_of_testing(problem, design, requirement.light) }
+  claim if fails problem {
+    is_fault_of_testing(problem, design, :as_designed, requirement.light)
+  }
+
   claim if succeeds { has_worst_of_each(result, design, requirement) }
   claim if succeeds {
     result.size == variations.size
       and every at, sample in result { sample.variation == variations[at] }
   }
 
-  trials = variations.map(variation => Trial(design, variation))
-  requirement.worst_samples(design, trials)
+  baseline = Baseline(design, :as_designed)
+  trials = variations.map(variation => Trial(design, baseline, variation))
+  requirement.worst_samples(design, baseline, trials)
 }
 
 fn variations_of(errors: [Source]) -> List<Variation> {

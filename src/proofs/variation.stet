@@ -8,9 +8,9 @@ pub proof fn change_gives_variation(
 ) {
   require design.has_its_materials(), variation.is_made_by(design, change)
 
-  spec changed = change.applied_to(films_of(design, :as_designed, ray))
+  spec changed = change.applied_to(films_of(design, variation.baseline(), ray))
   claim identical(
-    split_of_films(design, changed, change.end(), ray),
+    split_of_films(design, changed, change.seam(), ray),
     split_of(design, variation, ray),
   )
 
