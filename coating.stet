@@ -4,8 +4,9 @@
 // A panic would abort the quoting program.
 must not panic
 
-import ./src/batch { Batch }
+import ./src/batch { Batch, Plan }
 import ./src/design { Design }
+import ./src/estimate { Estimate, try_batches }
 import ./src/light { Light, LitDesign, Ray }
 import ./src/model { reflectance_of, split_of, thickness_of }
 import ./src/optics { Change }
@@ -137,6 +138,15 @@ export fn assess(design: Design, requirements: [Requirement]) -> Report fails Pr
 
   verdicts = requirements.map(requirement => judge(design, requirement))
   Report(verdicts, proof_only(design))
+}
+
+// Tries batches in which every error happens at once, and each of them again without each error.
+export fn estimate_yield(design: Design, requirements: [Requirement], plan: Plan) -> Estimate
+    fails Problem {
+  reported = assess(design, requirements).verdicts
+  design.validate_combined_errors()
+  plan.validate()
+  try_batches(design, requirements, reported, plan)
 }
 
 // Returns each layer's thickness in one trial batch, in nanometers and in the design's order.

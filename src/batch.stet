@@ -56,3 +56,17 @@ pub data Rerun { batch: Batch, without: Source }
 pub fn Rerun.setting(self, source: Source) -> F64 {
   if source == @without { 0.0 } else { @batch.setting(source) }
 }
+
+// The trial batches that an estimate is made from.
+pub data Plan {
+  // How many to try, from 1 to max_batches.
+  batches: Int,
+  seed: Int,
+  spread: Spread,
+}
+
+pub fn Plan.validate(self) fails Problem {
+  if not 1 <= @batches <= max_batches { fail :bad_batch_count(@batches) }
+}
+
+pub fn Plan.batch(self, number: Int) -> Batch { Batch { number, seed: @seed, spread: @spread } }

@@ -25,6 +25,7 @@ pub type Problem =
   // A layer's own and shared errors each fit, but a batch has both at once.
   | combined_errors_exceed_thickness(Int)
   | bad_batch_number(Int)
+  | bad_batch_count(Int)
 
 pub Problem is Shown {
   fn text(self) -> Text {
@@ -50,6 +51,7 @@ pub Problem is Shown {
       :combined_errors_exceed_thickness(layer) =>
         "layers[{layer}] is thinner than its own error and its material's shared one together"
       :bad_batch_number(number) => "a batch number of {number} isn't from 0 to {max_batches - 1}"
+      :bad_batch_count(count) => "a count of {count} batches isn't from 1 to {max_batches}"
     }
   }
 }

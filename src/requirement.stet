@@ -3,7 +3,7 @@
 part proofs/requirement
 
 import ./design { Design }
-import ./light { Light, LitDesign, Ray }
+import ./light { Light, LitDesign, Ray, tolerance }
 import ./model { reflectance_of }
 import ./problem { Problem }
 import ./sense {
@@ -30,6 +30,9 @@ pub data Sample {
   // How far the reflectance is inside its nearer limit. It's negative outside the limits.
   margin: F64,
 }
+
+// A smaller margin might be nothing but rounding.
+pub fn Sample.has_room(self) -> Bool { @margin >= tolerance }
 
 pub spec fn Requirement.is_valid(self) -> Bool { limits_make_sense(self) and has_samples(@light) }
 

@@ -1,6 +1,7 @@
 // What the claims mean by input that makes sense, and by a true reason for refusing it. None of
 // this calls the code's own checks, so that a slip in one of those can't change both.
 
+import ./batch { Batch }
 import ./design { Design, Layer, ThicknessError }
 import ./dispersion { Dispersion }
 import ./light { Light, Ray }
@@ -234,4 +235,16 @@ pub spec fn is_fault_of_job(problem: Problem, design: Design, requirements: [Req
       is_fault_of_requirement(problem, at, requirement)
         or is_fault_of_testing(problem, design, :as_designed, requirement.light)
     }
+}
+
+// Whether the formulas give no answer at a sample of this batch, or of one of its reruns.
+pub spec fn is_fault_of_batch(
+  problem: Problem,
+  design: Design,
+  requirements: [Requirement],
+  batch: Batch,
+) -> Bool {
+  problem is :overflow(_) and any requirement in requirements {
+    is_fault_of_testing(problem, design, :batch(batch), requirement.light)
+  }
 }

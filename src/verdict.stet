@@ -3,7 +3,6 @@
 part proofs/verdict
 
 import ./design { Design }
-import ./light { tolerance }
 import ./problem { Problem }
 import ./requirement { Requirement, Sample, leaves_less, margin_means_met }
 import ./sense { can_shine_on, design_makes_sense, is_fault_of_testing }
@@ -28,11 +27,9 @@ pub data Verdict {
   sensitivities: List<Sensitivity>,
 }
 
-fn status_of(designed_margin: F64, worst_margin: F64) -> Status {
-  if designed_margin < 0.0 { return :fails_as_designed }
-
-  // A smaller margin might be nothing but rounding.
-  if worst_margin >= tolerance { :enough_margin } else { :too_little_margin }
+pub fn status_of(as_designed: Sample, worst: Sample) -> Status {
+  if as_designed.margin < 0.0 { return :fails_as_designed }
+  if worst.has_room() { :enough_margin } else { :too_little_margin }
 }
 
 // Whether the verdict's two samples are real ones, and no others are worse.
@@ -132,7 +129,7 @@ pub fn judge(design: Design, requirement: Requirement) -> Verdict fails Problem 
   sensitivities = rank(effects)
   proof permutation_map(sensitivities, effects, sensitivity => sensitivity.source)
 
-  status = status_of(as_designed.margin, worst.margin)
+  status = status_of(as_designed, worst)
   verdict = Verdict { status, as_designed, worst, sensitivities }
   proof status_is_deserved(verdict, design, requirement)
   verdict
@@ -212,7 +209,8 @@ fn effects_of(errors: [Source], samples: [Sample]) -> List<Sensitivity> {
   })
 }
 
-fn worst_of(samples: [Sample]) -> Sample {
+// Returns the first of several that tie.
+pub fn worst_of(samples: [Sample]) -> Sample {
   proved require samples.size > 0, every sample in samples { sample.margin.is_finite() }
   claim any sample in samples { identical(sample, result) }
   claim every sample in samples { result.margin <= sample.margin }

@@ -19,7 +19,7 @@ proof fn no_variation_is_worse(
 
 proof fn status_is_deserved(verdict: Verdict, design: Design, requirement: Requirement) {
   require requirement.is_valid(), verdict.names_the_worst(design, requirement)
-  require verdict.status == status_of(verdict.as_designed.margin, verdict.worst.margin)
+  require verdict.status == status_of(verdict.as_designed, verdict.worst)
   claim verdict.status == deserved_status(design, requirement)
   claim if verdict.status == :enough_margin { stays_within_limits(design, requirement) }
 

@@ -1,0 +1,78 @@
+// Tries one batch and its reruns against all of a customer's requirements.
+
+import ./batch { Batch, Rerun }
+import ./design { Design }
+import ./problem { Problem }
+import ./requirement { Requirement, Sample }
+import ./sense { is_fault_of_batch, job_makes_sense }
+import ./variation { Baseline, Source, Trial, Variation, has_each_error_once }
+import ./verdict { worst_of }
+
+// How a batch did against one requirement.
+pub data Finding {
+  // Whether the batch itself meets it.
+  is_met: Bool,
+  // The sample with the least margin, of the batch and its reruns.
+  worst: Sample,
+}
+
+pub data Outcome {
+  is_good: Bool,
+  // One for each requirement.
+  findings: List<Finding>,
+}
+
+pub spec fn meets(design: Design, variation: Variation, requirement: Requirement) -> Bool {
+  opaque
+  requirement.always_leaves(design, variation, 1e-9)
+}
+
+pub spec fn meets_all(design: Design, variation: Variation, requirements: [Requirement]) -> Bool {
+  opaque
+  every requirement in requirements { meets(design, variation, requirement) }
+}
+
+pub spec fn Finding.is_true(self, design: Design, requirement: Requirement, batch: Batch) -> Bool {
+  opaque
+  @is_met == meets(design, :batch(batch), requirement)
+    and @worst.variation.is_tested_with(design, :batch(batch))
+    and requirement.is_true_sample(design, @worst.variation, @worst)
+    and every variation: Variation {
+      if variation.is_tested_with(design, :batch(batch)) {
+        requirement.always_leaves(design, variation, @worst.margin)
+      }
+    }
+}
+
+pub fn try_batch(
+  design: Design,
+  requirements: [Requirement],
+  errors: [Source],
+  batch: Batch,
+) -> Outcome fails Problem {
+  proved require job_makes_sense(design, requirements), has_each_error_once(errors, design)
+  claim if fails problem { is_fault_of_batch(problem, design, requirements, batch) }
+  claim if succeeds {
+    result.is_good == meets_all(design, :batch(batch), requirements)
+  }
+
+  claim if succeeds {
+    result.findings.size == requirements.size
+      and every at, finding in result.findings { finding.is_true(design, requirements[at], batch) }
+  }
+
+  baseline = Baseline(design, :batch(batch))
+  trials = variations_of(batch, errors).map(variation => Trial(design, baseline, variation))
+  rows = requirements.map(requirement => requirement.worst_samples(design, baseline, trials))
+  Outcome {
+    is_good: rows.all(samples => samples[0].has_room()),
+    findings: rows.map(samples => Finding {
+      is_met: samples[0].has_room(),
+      worst: worst_of(samples),
+    }),
+  }
+}
+
+fn variations_of(batch: Batch, errors: [Source]) -> List<Variation> {
+  [Variation.batch(batch)] + errors.map(without => Variation.rerun(Rerun { batch, without }))
+}
