@@ -5,6 +5,7 @@ import ./src/design { Layer, Material, ThicknessError }
 import ./src/light { Polarization }
 import ./src/problem { MissingIndex, Overflow }
 import ./src/samples { air, fluoride, glass, head_on, layer, on_glass, titania }
+import ./src/variation { Source }
 
 test "a spectrum has each wavelength at each angle, in the caller's order" {
   light = Light { wavelengths_nm: [600.0, 500.0], angles_deg: [30.0, 0.0], polarization: :p }
@@ -316,6 +317,10 @@ fn at_most(max_reflectance: F64) -> Requirement {
 
 fn even(batches: Int) -> Plan { Plan { batches, seed: 7, spread: :even } }
 
+fn Estimate.saved(self) -> List<(Source, Int)> {
+  @savings.map(saving => (saving.source, saving.saved_batches))
+}
+
 // The reflectance at 552 nm that a caller finds by graphing the batch.
 fn graphed(design: Design, batch: Batch) -> F64 {
   thicknesses = batch_thicknesses(design, batch)
@@ -334,6 +339,9 @@ test "errors that pass one at a time can fail together" {
 
   worst = found.verdicts[0].worst
   expect worst.variation is :batch(_) and 0.01435 < worst.reflectance <= 0.014761
+
+  lost = 100_000 - found.good_batches
+  expect found.saved() == [(:layer(0), lost), (:material(fluoride), lost)]
 }
 
 test "a shared error costs more batches than the same error in each layer" {
@@ -345,6 +353,16 @@ test "a shared error costs more batches than the same error in each layer" {
     each((shared, Spread.even, 0.605), (shared, Spread.bell, 0.933), (apart, Spread.even, 0.844))
   found = estimate_yield(design, [at_most(0.01435)], Plan { ..even(100_000), spread })
   expect found.yield.is_near(expected, 0.01)
+}
+
+test "the only error saves every lost batch, and errors of no size follow it in order" {
+  var design = on_glass([layer(fluoride, 50.0), layer(fluoride, 50.0)])
+  design.materials[fluoride].shared_error.nm = 5.0
+
+  found =
+    estimate_yield(design, [at_most(0.01435)], Plan { ..even(100_000), spread: each(Spread.all) })
+  lost = 100_000 - found.good_batches
+  expect found.saved() == [(:material(fluoride), lost), (:layer(0), 0), (:layer(1), 0)]
 }
 
 test "batches find a failure inside an error's range" {
@@ -374,6 +392,7 @@ test "each requirement counts its own failures, and a batch that fails two is lo
 test "a design that fails can give good batches by luck" {
   found = estimate_yield(single_layer(50.0, 10.0), [at_most(0.025)], even(100_000))
   expect found.verdicts[0].status == :fails_as_designed and found.yield.is_near(0.225, 0.01)
+  expect found.saved() == [(:material(fluoride), 0), (:layer(0), -found.good_batches)]
 
   worst = found.verdicts[0].worst
   expect worst.variation == :thinner(:layer(0)) and worst.reflectance.is_near(0.031211, 5e-7)
@@ -382,7 +401,7 @@ test "a design that fails can give good batches by luck" {
 test "bare glass gives all good batches, or none" {
   loose = estimate_yield(on_glass([]), [at_most(0.05)], even(1000))
   expect (loose.good_batches, loose.yield, loose.has_enough_margin) == (1000, 1.0, true)
-  expect loose.cautious_yield.is_near(0.996173, 5e-7)
+  expect loose.cautious_yield.is_near(0.996173, 5e-7) and loose.savings.is_empty()
 
   tight = estimate_yield(on_glass([]), [at_most(0.03)], even(1000))
   expect (tight.good_batches, tight.yield, tight.cautious_yield) == (0, 0.0, 0.0)

@@ -1,11 +1,11 @@
-// Counts how many trial batches are good.
+// Counts how many trial batches are good, and which error costs the most of them.
 
 import ./batch { Plan }
 import ./design { Design }
 import ./outcome { Finding, meets, meets_all, try_batch }
 import ./problem { Problem }
 import ./requirement { Requirement, Sample }
-import ./variation { Variation, sources }
+import ./variation { Source, Variation, sources }
 import ./verdict { Status, Verdict, status_of }
 
 // How one requirement does over the report's variations, every batch and every rerun.
@@ -17,6 +17,13 @@ pub data YieldVerdict {
   worst: Sample,
 }
 
+// What removing one error would do.
+pub data Saving {
+  source: Source,
+  // The good reruns without it, less the good batches. It's negative if the error helps.
+  saved_batches: Int,
+}
+
 pub data Estimate {
   // Whether every verdict is enough_margin.
   has_enough_margin: Bool,
@@ -26,6 +33,8 @@ pub data Estimate {
   yield: F64,
   // The lower end of that fraction's Wilson score interval, with z = 1.96.
   cautious_yield: F64,
+  // One for each layer and each material that a layer is made of, by most batches saved.
+  savings: List<Saving>,
   // One for each requirement, in the same order.
   verdicts: List<YieldVerdict>,
 }
@@ -78,11 +87,12 @@ pub fn try_batches(
   plan: Plan,
 ) -> Estimate fails Problem {
   errors = sources(design)
-  var good = 0
+  var good = 0, good_without = List.filled(errors.size, 0)
   var tallies = reported.map(verdict => Tally { failed_batches: 0, worst: verdict.worst })
   for number in 0..plan.batches {
     outcome = try_batch(design, requirements, errors, plan.batch(number))
     good += Int(outcome.is_good)
+    for at, is_good in outcome.is_good_without { good_without[at] += Int(is_good) }
     for at, finding in outcome.findings { tallies[at] = tallies[at].after(finding) }
   }
 
@@ -96,8 +106,19 @@ pub fn try_batches(
     good_batches: good,
     yield: F64(good) / F64(plan.batches),
     cautious_yield: cautious_yield(F64(good), F64(plan.batches)),
+    savings: rank_savings(errors, good, good_without),
     verdicts,
   }
+}
+
+// The sort is stable, so errors that tie keep their order.
+fn rank_savings(errors: [Source], good: Int, good_without: [Int]) -> List<Saving> {
+  savings = List.filled_by(errors.size, at => Saving {
+    source: errors[at],
+    saved_batches: good_without[at] - good,
+  })
+
+  savings.sorted_by(saving => -saving.saved_batches)
 }
 
 // The usual form of Wilson's bound subtracts, and with no good batches it can round to under 0.

@@ -18,6 +18,8 @@ pub data Finding {
 
 pub data Outcome {
   is_good: Bool,
+  // One for each error.
+  is_good_without: List<Bool>,
   // One for each requirement.
   findings: List<Finding>,
 }
@@ -57,6 +59,13 @@ pub fn try_batch(
   }
 
   claim if succeeds {
+    result.is_good_without.size == errors.size and every at, without in errors {
+      result.is_good_without[at]
+        == meets_all(design, :rerun(Rerun { batch, without }), requirements)
+    }
+  }
+
+  claim if succeeds {
     result.findings.size == requirements.size
       and every at, finding in result.findings { finding.is_true(design, requirements[at], batch) }
   }
@@ -66,6 +75,10 @@ pub fn try_batch(
   rows = requirements.map(requirement => requirement.worst_samples(design, baseline, trials))
   Outcome {
     is_good: rows.all(samples => samples[0].has_room()),
+    is_good_without: List.filled_by(
+      errors.size,
+      at => rows.all(samples => samples[1 + at].has_room()),
+    ),
     findings: rows.map(samples => Finding {
       is_met: samples[0].has_room(),
       worst: worst_of(samples),
