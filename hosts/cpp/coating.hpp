@@ -100,6 +100,14 @@ inline Owned<coating_Report> assess(const coating_Design& design,
   });
 }
 
+inline Owned<coating_Estimate> estimate_yield(const coating_Design& design,
+                                              std::span<const coating_Requirement> requirements,
+                                              const coating_Plan& plan) {
+  return detail::run(coating_EstimateOrProblem_ok, [&] {
+    return coating_estimate_yield(&design, {requirements.data(), requirements.size()}, &plan);
+  });
+}
+
 inline Owned<coating_F64List> batch_thicknesses(const coating_Design& design,
                                                 const coating_Batch& batch) {
   return detail::run(coating_F64ListOrProblem_ok, [&] {

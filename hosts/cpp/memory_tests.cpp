@@ -1,5 +1,7 @@
 // Fails each allocation of each call in turn, whether the library or C++ makes it. This is a
 // program of its own, since it replaces both of their allocators.
+#include <algorithm>
+
 #include "check.hpp"
 #include "coating.hpp"
 
@@ -11,14 +13,24 @@ using coating::lend;
 long allocations_left = -1;
 long blocks_in_use = 0;
 
+// Memory can't grow without one of these growing.
+struct Peak {
+  long blocks = 0;
+  size_t block_size = 0;
+
+  bool operator==(const Peak&) const = default;
+} peak;
+
 void* allocate(size_t size) {
   if (allocations_left-- == 0) return nullptr;
   blocks_in_use++;
+  peak = {std::max(peak.blocks, blocks_in_use), std::max(peak.block_size, size)};
   return std::calloc(1, size);
 }
 
 void* resize(void* block, size_t size) {
   if (!block) return allocate(size);
+  peak.block_size = std::max(peak.block_size, size);
   return allocations_left-- == 0 ? nullptr : std::realloc(block, size);
 }
 
@@ -65,6 +77,19 @@ template <class Call> void check_is_refused(Call call) {
   }
 }
 
+void a_million_batches_need_no_more_memory_than_ten(coating_Design design, coating_Light light) {
+  design.layers.size = light.wavelengths_nm.size = light.angles_deg.size = 1;
+  const coating_Requirement requirements[] = {{light, 0, 0.5}};
+  auto peak_for = [&](int64_t batches) {
+    peak = {};
+    const coating_Plan plan = {batches, 1, coating_Spread_bell};
+    CHECK(coating::estimate_yield(design, requirements, plan)->good_batches == batches);
+    return peak;
+  };
+
+  CHECK(peak_for(1'000'000) == peak_for(10));
+}
+
 }  // namespace
 
 void* operator new(size_t size) {
@@ -92,10 +117,19 @@ int main() {
 
   auto spectrum = [&] { CHECK(coating::spectrum(design, light)->size == 6); };
   auto assess = [&] { CHECK(coating::assess(design, requirements)->ranking.size == 21); };
+  auto estimate = [&] {
+    const coating_Plan plan = {2, 1, coating_Spread_even};
+    CHECK(coating::estimate_yield(design, requirements, plan)->savings.size == 21);
+  };
+
   fail_each_allocation(spectrum);
   fail_each_allocation(assess);
+  fail_each_allocation(estimate);
+  fail_each_allocation([&] { CHECK(coating::batch_thicknesses(design, {})->size == 20); });
+  a_million_batches_need_no_more_memory_than_ten(design, light);
 
   angles[1] = 90;
   fail_each_allocation([&] { check_is_refused(spectrum); });
   fail_each_allocation([&] { check_is_refused(assess); });
+  fail_each_allocation([&] { check_is_refused(estimate); });
 }

@@ -84,6 +84,42 @@ inline std::vector<coating_Layer> varied(const coating_Design& design, coating_S
   return layers;
 }
 
+// Reads an error's setting off a design that has only that error, and other thicknesses. So it's
+// only right if a setting depends on nothing but the batch and the error.
+inline double setting(coating_Design design, coating_Batch batch, coating_Source source) {
+  std::vector<coating_Material> materials(design.materials.size);
+  for (auto& material : materials) material.index.constant = 1;
+  std::vector<coating_Layer> layers;
+
+  if (source.kind == coating_Source_layer) {
+    layers.resize(source.layer + 1, {0, 1, {}});
+    layers.back().error.nm = 1;
+  } else {
+    layers.push_back({source.material, 1, {}});
+    materials.at(source.material).shared_error.nm = 1;
+  }
+
+  design.materials = coating::lend(materials);
+  design.layers = coating::lend(layers);
+  return coating::batch_thicknesses(design, batch)->data[layers.size() - 1] - 1;
+}
+
+// Returns the layers with each of these errors at its setting in the batch.
+inline std::vector<coating_Layer> deposited(const coating_Design& design, coating_Batch batch,
+                                            const std::vector<coating_Source>& errors) {
+  std::vector<coating_Layer> layers(design.layers.data, design.layers.data + design.layers.size);
+  for (coating_Source source : errors) {
+    const auto thickest = varied(design, source, 1);
+    const double drawn = setting(design, batch, source);
+    for (size_t at = 0; at < layers.size(); at++) {
+      const double size = thickest[at].thickness_nm - design.layers.data[at].thickness_nm;
+      layers[at].thickness_nm += size * drawn;
+    }
+  }
+
+  return layers;
+}
+
 inline double margin(const coating_Requirement& requirement, double reflectance) {
   const double low = requirement.min_reflectance, high = requirement.max_reflectance;
   return std::min(low > 0 ? reflectance - low : INFINITY, high < 1 ? high - reflectance : INFINITY);

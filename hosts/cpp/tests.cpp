@@ -82,8 +82,10 @@ struct Job {
     substrate = random.below(materials.size());
   }
 
-  coating_Design design() const {
-    return {lend(materials), incident_medium, substrate, lend(layers)};
+  coating_Design design() const { return design(layers); }
+
+  coating_Design design(const std::vector<coating_Layer>& stack) const {
+    return {lend(materials), incident_medium, substrate, lend(stack)};
   }
 
   coating_Light light() const { return band.light(); }
@@ -242,6 +244,122 @@ void reports_on_measured_materials_in_several_bands_match_the_reference() {
   CHECK(statuses.size() == 3 && passes > 0);
 }
 
+// Returns the design's errors, in the order that settles ties.
+std::vector<coating_Source> errors_of(const Job& job) {
+  std::vector<coating_Source> errors;
+  std::set<int64_t> deposited;
+  for (const auto& layer : job.layers) {
+    errors.push_back({.kind = coating_Source_layer, .layer = int64_t(errors.size())});
+    deposited.insert(layer.material);
+  }
+
+  for (int64_t at : deposited) errors.push_back({.kind = coating_Source_material, .material = at});
+  return errors;
+}
+
+std::vector<coating_Layer> layers_of(const Job& job, coating_Variation variation) {
+  auto errors = errors_of(job);
+  switch (variation.kind) {
+    case coating_Variation_thinner: return reference::varied(job.design(), variation.thinner, -1);
+    case coating_Variation_thicker: return reference::varied(job.design(), variation.thicker, 1);
+    case coating_Variation_batch:
+      return reference::deposited(job.design(), variation.batch, errors);
+    case coating_Variation_rerun: {
+      const SourceKey without = key_of(variation.rerun.without);
+      CHECK(std::erase_if(errors, [&](auto error) { return key_of(error) == without; }) == 1);
+      return reference::deposited(job.design(), variation.rerun.batch, errors);
+    }
+    default: return job.layers;
+  }
+}
+
+// What the reference finds by working out every batch and rerun from scratch.
+struct Recount {
+  int64_t good = 0;
+  std::map<SourceKey, int64_t> good_without;
+  std::vector<int64_t> failed;
+  std::vector<double> least_margins;
+
+  Recount(const Job& job, const std::vector<coating_Requirement>& requirements, coating_Plan plan)
+      : failed(requirements.size()), least_margins(requirements.size(), INFINITY) {
+    auto is_good = [&](coating_Variation variation) {
+      const auto layers = layers_of(job, variation);
+      bool meets_all = true;
+      for (size_t at = 0; at < requirements.size(); at++) {
+        const double margin = reference::least_margin(job.design(layers), requirements[at]);
+        least_margins[at] = std::min(least_margins[at], margin);
+        failed[at] += margin < 1e-9 && variation.kind == coating_Variation_batch;
+        meets_all &= margin >= 1e-9;
+      }
+
+      return meets_all;
+    };
+
+    for (int64_t number = 0; number < plan.batches; number++) {
+      const coating_Batch batch = {number, plan.seed, plan.spread};
+      good += is_good({.kind = coating_Variation_batch, .batch = batch});
+      for (coating_Source error : errors_of(job)) {
+        good_without[key_of(error)] +=
+            is_good({.kind = coating_Variation_rerun, .rerun = {batch, error}});
+      }
+    }
+  }
+};
+
+// Returns the statuses that came up, of limits near the design's worst sample and the report's.
+std::set<coating_Status> check_estimate(const Job& job, const Band& bright, coating_Plan plan) {
+  const coating_Requirement darkest[] = {{job.light(), 0, 0}}, brightest = {bright.light(), 1, 1};
+  const double most = coating::assess(job.design(), darkest)->verdicts.data[0].worst.reflectance;
+  const double least = 1 + reference::least_margin(job.design(), brightest);
+  const std::vector<coating_Requirement> requirements = {
+      {job.light(), 0, std::min(most + 1e-6, 0.999)},
+      {bright.light(), least > 0 ? least * 0.8 : 0.01, 1},
+  };
+
+  const auto report = coating::assess(job.design(), requirements);
+  const auto estimate = coating::estimate_yield(job.design(), requirements, plan);
+  const Recount recount(job, requirements, plan);
+  CHECK(estimate->good_batches == recount.good);
+  CHECK(estimate->yield == double(recount.good) / plan.batches);
+
+  std::vector<std::pair<int64_t, SourceKey>> expected, ranked;
+  for (auto [key, good] : recount.good_without) expected.push_back({recount.good - good, key});
+  std::ranges::sort(expected);
+  for (auto [source, saved] : items(estimate->savings)) ranked.push_back({-saved, key_of(source)});
+  CHECK(ranked == expected);
+
+  CHECK(estimate->verdicts.size == requirements.size());
+  std::set<coating_Status> statuses;
+  for (size_t at = 0; at < requirements.size(); at++) {
+    const coating_YieldVerdict& verdict = estimate->verdicts.data[at];
+    const coating_Verdict& reported = report->verdicts.data[at];
+    const double designed = reported.as_designed.margin;
+    const double margin = std::min(reported.worst.margin, recount.least_margins[at]);
+    const auto layers = layers_of(job, verdict.worst.variation);
+    CHECK(is_near(check_is_worst(verdict.worst, job.design(layers), requirements[at]), margin));
+    CHECK(verdict.failed_batches == recount.failed[at]);
+    CHECK((verdict.status == coating_Status_enough_margin) == (margin >= 1e-9));
+    CHECK((verdict.status == coating_Status_fails_as_designed) == (designed < 0));
+    statuses.insert(verdict.status);
+  }
+
+  const std::set<coating_Status> all_pass = {coating_Status_enough_margin};
+  CHECK(estimate->has_enough_margin == (statuses == all_pass));
+  return statuses;
+}
+
+void estimates_match_the_reference() {
+  std::set<coating_Status> statuses;
+  for (unsigned seed = 0; seed < 200; seed++) {
+    Job job(seed, seed % 9, 2, 2);
+    if (seed % 4 < 2) job.mix_materials();
+    const coating_Plan plan = {1 + seed % 25, seed, coating_Spread(seed % 2)};
+    statuses.merge(check_estimate(job, Band::draw(job.random, 2, 1), plan));
+  }
+
+  CHECK(statuses.size() == 3);
+}
+
 // This would take minutes if each variation multiplied the whole stack again.
 void check_thousand_layers(const Job& job) {
   const coating_Requirement requirements[] = {{job.light(), 0.5, 1}};
@@ -285,6 +403,7 @@ void threads_can_share_a_design() {
   std::vector<std::jthread> threads;
   for (int count = 0; count < 4; count++) {
     threads.emplace_back([&] { check_report(job, job.band, job.band, job.band); });
+    threads.emplace_back([&] { check_estimate(job, job.band, {5, 1, coating_Spread_bell}); });
   }
 }
 
@@ -377,6 +496,23 @@ void an_unknown_polarization_does_not_abort() {
   }
 }
 
+void an_unknown_spread_does_not_abort() {
+  const Job job(0, 1, 1, 1);
+  const coating_Requirement requirements[] = {{job.light(), 0, 0.5}};
+
+  try {
+    coating::estimate_yield(job.design(), requirements, {.batches = 1, .seed = 0, .spread = 7});
+    CHECK(false);
+  } catch (const std::runtime_error&) {
+  }
+
+  try {
+    coating::batch_thicknesses(job.design(), {.number = 0, .seed = 0, .spread = 7});
+    CHECK(false);
+  } catch (const std::runtime_error&) {
+  }
+}
+
 void an_unknown_kind_of_problem_does_not_abort() {
   try {
     coating::describe({.kind = 99, .bad_index = 0});
@@ -393,6 +529,7 @@ int main() {
   spectra_match_the_reference();
   reports_match_the_reference();
   reports_on_measured_materials_in_several_bands_match_the_reference();
+  estimates_match_the_reference();
   a_thousand_faint_layers_are_assessed();
   a_thousand_strong_layers_are_assessed();
   threads_can_share_a_design();
@@ -402,5 +539,6 @@ int main() {
   measurements_without_their_kind_are_refused();
   an_unknown_kind_of_index_does_not_abort();
   an_unknown_polarization_does_not_abort();
+  an_unknown_spread_does_not_abort();
   an_unknown_kind_of_problem_does_not_abort();
 }
