@@ -1,5 +1,6 @@
 // A small quoting program. It asks whether two machines could each make a four-layer
 // antireflection coating on crown glass.
+#include <cinttypes>
 #include <cstdio>
 
 #include "coating.hpp"
@@ -14,14 +15,25 @@ const char* const material_names[] = {"air", "crown glass", "MgF2", "Ta2O5"};
 const std::vector<coating_IndexPoint> crown_index = {{400, 1.531}, {550, 1.519}, {700, 1.513}};
 const std::vector<coating_IndexPoint> tantala_index = {{400, 2.21}, {550, 2.12}, {700, 2.09}};
 
+// Both machines get the same luck.
+const coating_Plan plan = {.batches = 2000, .seed = 1, .spread = coating_Spread_even};
+
 std::string name_of(coating_Source source) {
   if (source.kind == coating_Source_layer) return "layer " + std::to_string(source.layer + 1);
   return std::string("all ") + material_names[source.material];
 }
 
+std::string name_of(coating_Batch batch) { return "batch " + std::to_string(batch.number); }
+
+std::string name_of(coating_Rerun rerun) {
+  return name_of(rerun.batch) + " with no error in " + name_of(rerun.without);
+}
+
 std::string name_of(coating_Variation variation) {
   if (variation.kind == coating_Variation_thinner) return name_of(variation.thinner) + " too thin";
   if (variation.kind == coating_Variation_thicker) return name_of(variation.thicker) + " too thick";
+  if (variation.kind == coating_Variation_batch) return name_of(variation.batch);
+  if (variation.kind == coating_Variation_rerun) return name_of(variation.rerun);
   return "as designed";
 }
 
@@ -31,17 +43,31 @@ const char* name_of(coating_Status status) {
 }
 
 void print(const coating_Sample& sample) {
-  std::printf("    %-20s %.3f%% at %g nm and %g degrees, margin %+.3f%%\n",
-              name_of(sample.variation).c_str(), 100 * sample.reflectance, sample.ray.wavelength_nm,
-              sample.ray.angle_deg, 100 * sample.margin);
+  std::printf("    %.3f%% at %g nm and %g degrees, margin %+.3f%%: %s\n", 100 * sample.reflectance,
+              sample.ray.wavelength_nm, sample.ray.angle_deg, 100 * sample.margin,
+              name_of(sample.variation).c_str());
 }
 
-void print(const coating_Report& report, std::span<const coating_Requirement> requirements) {
+void print_yield(const coating_Estimate& estimate) {
+  std::printf("  Yield: %.2f%%, or %.2f%% to be cautious\n", 100 * estimate.yield,
+              100 * estimate.cautious_yield);
+
+  const auto savings = items(estimate.savings);
+  if (savings.empty() || savings[0].saved_batches <= 0) {
+    std::puts("  Costliest error: none, since removing one would save no batches");
+  } else {
+    std::printf("  Costliest error: %s, which loses %" PRId64 " of %" PRId64 " batches\n",
+                name_of(savings[0].source).c_str(), savings[0].saved_batches, plan.batches);
+  }
+}
+
+void print(const coating_Report& report, const coating_Estimate& estimate,
+           std::span<const coating_Requirement> requirements) {
   for (size_t at = 0; at < requirements.size(); at++) {
-    const coating_Verdict& verdict = report.verdicts.data[at];
+    const coating_YieldVerdict& verdict = estimate.verdicts.data[at];
     const double limit = requirements[at].max_reflectance;
     std::printf("  Reflects at most %g%%: %s\n", 100 * limit, name_of(verdict.status));
-    print(verdict.as_designed);
+    print(report.verdicts.data[at].as_designed);
     print(verdict.worst);
   }
 
@@ -88,8 +114,10 @@ void quote(const char* machine, coating_ThicknessError each, coating_ThicknessEr
 
   const coating_Requirement requirements[] = {at_most(0.006, near_axis), at_most(0.012, off_axis)};
   const auto report = coating::assess(design, requirements);
-  std::printf("%s: %s\n", machine, report->has_enough_margin ? "quote it" : "don't quote it");
-  print(*report, requirements);
+  const auto estimate = coating::estimate_yield(design, requirements, plan);
+  std::printf("%s: %s\n", machine, estimate->has_enough_margin ? "quote it" : "don't quote it");
+  print_yield(*estimate);
+  print(*report, *estimate, requirements);
 }
 
 int main() {
