@@ -131,30 +131,34 @@ pub spec fn Requirement.is_met(self, design: Design, variation: Variation) -> Bo
   }
 }
 
-fn Requirement.samples_at(
+fn Requirement.sample(self, variation: Variation, ray: Ray, reflectance: F64) -> Sample {
+  Sample { variation, ray, reflectance, margin: @margin(reflectance) }
+}
+
+fn Requirement.reflectances_at(
   self,
   ray: Ray,
   design: Design,
   baseline: Baseline,
   trials: [Trial],
-) -> List<Sample> fails Problem {
-  proved require can_try(design, baseline, trials), @is_valid(), @light.has(ray)
+) -> List<F64> fails Problem {
+  proved require can_try(design, baseline, trials), @light.has(ray)
   claim if succeeds { has_indexes_at(design, ray.wavelength_nm) }
   claim if fails problem {
     is_fault_of_testing(problem, design, baseline.variation, @light)
   }
 
   claim if succeeds {
-    result.size == trials.size and every at, sample in result {
-      identical(sample.ray, ray) and @is_true_sample(design, trials[at].variation, sample)
+    result.size == trials.size and every at, reflectance in result {
+      identical(reflectance, reflectance_of(design, trials[at].variation, ray))
+        and 0.0 <= reflectance <= 1.0
     }
   }
 
   lit = LitDesign(design, baseline, ray)
   trials.map(trial => {
     proof change_gives_variation(design, trial.variation, trial.change, ray)
-    reflectance = lit.split(trial.change).reflectance
-    Sample { variation: trial.variation, ray, reflectance, margin: @margin(reflectance) }
+    lit.split(trial.change).reflectance
   })
 }
 
@@ -177,7 +181,8 @@ pub fn Requirement.worst_samples(
   }
 
   rays = @light.rays()
-  var worst = @samples_at(rays[0], design, baseline, trials)
+  first = @reflectances_at(rays[0], design, baseline, trials)
+  var worst = List.filled_by(trials.size, at => @sample(trials[at].variation, rays[0], first[at]))
   for next in 1..rays.size {
     invariant every at, sample in worst { @is_true_sample(design, trials[at].variation, sample) }
     invariant every at, sample in worst {
@@ -186,22 +191,29 @@ pub fn Requirement.worst_samples(
       }
     }
 
-    keep_worse(edit worst, @samples_at(rays[next], design, baseline, trials))
+    @keep_worse(edit worst, rays[next], @reflectances_at(rays[next], design, baseline, trials))
   }
 
   worst
 }
 
-fn keep_worse(edit worst: [Sample], samples: [Sample]) {
-  require worst.size == samples.size
-  claim every at, sample in samples {
+// A sample is large, so one is only built when it's kept.
+fn Requirement.keep_worse(self, edit worst: [Sample], ray: Ray, reflectances: [F64]) {
+  require worst.size == reflectances.size
+  claim every at, before in old worst {
     identical(
       worst[at],
-      if sample.margin < (old worst)[at].margin { sample } else { (old worst)[at] },
+      if @margin(reflectances[at]) < before.margin {
+        @sample(before.variation, ray, reflectances[at])
+      } else {
+        before
+      },
     )
   }
 
-  for at, sample in samples {
-    if sample.margin < worst[at].margin { worst[at] = sample }
+  for at, reflectance in reflectances {
+    if @margin(reflectance) < worst[at].margin {
+      worst[at] = @sample(worst[at].variation, ray, reflectance)
+    }
   }
 }

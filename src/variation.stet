@@ -100,12 +100,6 @@ pub fn sources(design: Design) -> List<Source> {
   found
 }
 
-fn Source.moves(self, design: Design, at: Int) -> Bool {
-  proved require 0 <= at < design.layers.size
-
-  self == :layer(at) or self == :material(design.layers[at].material)
-}
-
 // Returns how far this error can move one layer.
 fn Source.error_nm(self, design: Design, at: Int) -> F64 {
   proved require design.has_its_materials(), 0 <= at < design.layers.size
@@ -215,10 +209,15 @@ fn Baseline.changed_to(self, design: Design, variation: Variation) -> List<F64> 
   claim result.size == design.layers.size
   claim every at, nm in result { identical(nm, thickness_of(design, variation, at)) }
 
-  source = variation.changed_error() else return @thicknesses_nm
-  List.filled_by(design.layers.size, at => {
-    if source.moves(design, at) { variation.thickness_nm(design, at) } else { @thicknesses_nm[at] }
-  })
+  var after = copy @thicknesses_nm
+  source = variation.changed_error() else return after
+  for at, layer in design.layers {
+    if source == :layer(at) or source == :material(layer.material) {
+      after[at] = variation.thickness_nm(design, at)
+    }
+  }
+
+  after
 }
 
 pub spec fn can_try(design: Design, baseline: Baseline, trials: [Trial]) -> Bool {
