@@ -90,7 +90,7 @@ pub fn try_batches(
   var good = 0, good_without = List.filled(errors.size, 0)
   var tallies = reported.map(verdict => Tally { failed_batches: 0, worst: verdict.worst })
   for number in 0..plan.batches {
-    outcome = try_batch(design, requirements, errors, plan.batch(number))
+    outcome = try_batch(design, requirements, reported, errors, plan.batch(number))
     good += Int(outcome.is_good)
     for at, is_good in outcome.is_good_without { good_without[at] += Int(is_good) }
     for at, finding in outcome.findings { tallies[at] = tallies[at].after(finding) }

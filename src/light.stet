@@ -130,7 +130,7 @@ pub fn LitDesign.new(design: Design, baseline: Baseline, ray: Ray) -> LitDesign 
 pub fn LitDesign.split(self, change: Change) -> Split fails Problem {
   proved require change.end() <= @design.layers.size
   spec films = change.applied_to(films_of(@design, @baseline, @ray))
-  spec plain = split_of_films(@design, films, change.seam(), @ray)
+  spec plain = split_of_films(@design, films, change.end(), @ray)
   claim if succeeds { identical(result, plain) and adds_up(result) }
   claim if fails problem {
     not adds_up(plain) and identical(problem, :overflow(Overflow {

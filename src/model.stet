@@ -48,16 +48,20 @@ pub spec fn thickness_of(design: Design, variation: Variation, at: Int) -> F64 {
   if shift == 0.0 { layer.thickness_nm } else { layer.thickness_nm + shift }
 }
 
-// Where the products from the two ends meet, which only affects the rounding. It's 0 for a
-// spectrum, and so it is for a batch, and for any variation that has the design's thicknesses.
+// Whether it's a rerun that has the design's thicknesses, as one without the only error does.
+pub spec fn is_design_again(design: Design, variation: Variation) -> Bool {
+  variation is :rerun(_) and every at, layer in design.layers {
+    thickness_of(design, variation, at) == layer.thickness_nm
+  }
+}
+
+// Where the products from the two ends meet, which only affects the rounding. It's 0 for the design
+// and for a batch, as it is in a spectrum.
 pub spec fn seam_of(design: Design, variation: Variation) -> Int {
   claim 0 <= result <= design.layers.size
 
-  is_as_designed = every at, layer in design.layers {
-    thickness_of(design, variation, at) == layer.thickness_nm
-  }
-
-  if is_as_designed { 0 } else { end_of_moved(design, variation, design.layers.size) }
+  if is_design_again(design, variation) { return 0 }
+  end_of_moved(design, variation, design.layers.size)
 }
 
 // The position just after the last layer that moves from its baseline, of the first `count`.

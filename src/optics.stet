@@ -108,18 +108,9 @@ spec fn Wave.from_back(self, films: [Film]) -> Matrix {
 }
 
 // New thicknesses for a run of neighboring films. An empty one changes nothing.
-pub data Change {
-  first: Size = 0,
-  thicknesses_nm: List<F64> = [],
-  // Whether the run is multiplied from its back, and not its front. That only affects the rounding.
-  is_from_back: Bool = false,
-}
+pub data Change { first: Size = 0, thicknesses_nm: List<F64> = [] }
 
 pub fn Change.end(self) -> Int { @first + @thicknesses_nm.size }
-
-pub spec fn Change.seam(self) -> Int {
-  if @is_from_back { @first } else { @first + @thicknesses_nm.size }
-}
 
 pub spec fn Change.thickness_at(self, at: Int, before_nm: F64) -> F64 {
   if @first <= at < @first + @thicknesses_nm.size {
@@ -137,7 +128,7 @@ pub spec fn Change.applied_to(self, films: [Film]) -> [Film] {
 // Returns the shortest run that has all the differences.
 pub fn Change.between(before: [F64], after: [F64]) -> Change {
   require before.size == after.size
-  claim result.end() <= before.size and not result.is_from_back
+  claim result.end() <= before.size
   claim identical(result.thicknesses_nm[..], after[result.first..result.end()])
   claim every at in 0..after.size { result.first <= at < result.end() or before[at] == after[at] }
   claim result.end() == 0 or before[result.end() - 1] != after[result.end() - 1]
@@ -173,28 +164,20 @@ pub fn Passage.new(wave: Wave, films: [Film]) -> Passage {
 
 pub fn Passage.split(self, change: Change) -> Split {
   proved require change.end() <= @films.size
-  claim identical(result, @wave.split_through(change.applied_to(@films), change.seam()))
+  claim identical(result, @wave.split_through(change.applied_to(@films), change.end()))
 
   spec changed = change.applied_to(@films)
   prove identical(changed[..change.first], @films[..change.first])
   prove identical(changed[change.end()..], @films[change.end()..])
 
-  var front = @in_front[change.first], back = @behind[change.end()]
-  if change.is_from_back {
-    for at, thickness_nm in reverse change.thicknesses_nm {
-      invariant identical(back, @wave.from_back(changed[change.first + at..]))
+  var stack = @in_front[change.first]
+  for at, thickness_nm in change.thicknesses_nm {
+    invariant identical(stack, @wave.from_front(changed[..change.first + at]))
 
-      back = @wave.matrix(Film { ..@films[change.first + at], thickness_nm }).times(back)
-    }
-  } else {
-    for at, thickness_nm in change.thicknesses_nm {
-      invariant identical(front, @wave.from_front(changed[..change.first + at]))
-
-      front = front.times(@wave.matrix(Film { ..@films[change.first + at], thickness_nm }))
-    }
+    stack = stack.times(@wave.matrix(Film { ..@films[change.first + at], thickness_nm }))
   }
 
-  @wave.split_by(front.times(back))
+  @wave.split_by(stack.times(@behind[change.end()]))
 }
 
 // The complex matrix [[a, ib], [ic, d]] / scale. Without absorption, every product has this form.

@@ -107,9 +107,8 @@ test "trying a change is like starting again" (plane: Plane, angle: u8, steps: [
   after =
     steps.map(step => Film { index: index_from(step.0), thickness_nm: F64(step.2 else step.1) })
 
-  var change =
+  change =
     Change.between(before.map(film => film.thickness_nm), after.map(film => film.thickness_nm))
-  change.is_from_back = each(false, true)
   (fast, plain) = (Passage(wave, before).split(change), wave.plain_split(after))
   expect fast.reflectance.is_near(plain.reflectance, 1e-11)
   expect fast.transmittance.is_near(plain.transmittance, 1e-11)

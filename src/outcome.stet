@@ -6,7 +6,7 @@ import ./problem { Problem }
 import ./requirement { Requirement, Sample }
 import ./sense { is_fault_of_batch, job_makes_sense }
 import ./variation { Baseline, Source, Trial, Variation, has_each_error_once }
-import ./verdict { worst_of }
+import ./verdict { Verdict, worst_of }
 
 // How a batch did against one requirement.
 pub data Finding {
@@ -49,6 +49,7 @@ pub spec fn Finding.is_true(self, design: Design, requirement: Requirement, batc
 pub fn try_batch(
   design: Design,
   requirements: [Requirement],
+  reported: [Verdict],
   errors: [Source],
   batch: Batch,
 ) -> Outcome fails Problem {
@@ -70,9 +71,11 @@ pub fn try_batch(
       and every at, finding in result.findings { finding.is_true(design, requirements[at], batch) }
   }
 
-  baseline = Baseline(design, :batch(batch))
-  trials = variations_of(batch, errors).map(variation => Trial(design, baseline, variation))
-  rows = requirements.map(requirement => requirement.worst_samples(design, baseline, trials))
+  lineup = Lineup(design, batch, errors)
+  rows = List.filled_by(
+    requirements.size,
+    at => lineup.worst_samples(design, requirements[at], reported[at].as_designed),
+  )
   Outcome {
     is_good: rows.all(samples => samples[0].has_room()),
     is_good_without: List.filled_by(
@@ -86,6 +89,38 @@ pub fn try_batch(
   }
 }
 
-fn variations_of(batch: Batch, errors: [Source]) -> List<Variation> {
-  [Variation.batch(batch)] + errors.map(without => Variation.rerun(Rerun { batch, without }))
+// A batch and then its reruns, with a trial for each.
+data Lineup { baseline: Baseline, variations: List<Variation>, trials: List<Trial> }
+
+fn Lineup.new(design: Design, batch: Batch, errors: [Source]) -> Lineup {
+  baseline = Baseline(design, :batch(batch))
+  variations =
+    [baseline.variation] + errors.map(without => Variation.rerun(Rerun { batch, without }))
+
+  // A rerun that's the design again needs no trial, so the batch's own holds its place.
+  trials = variations.map(variation => {
+    tried = if baseline.is_undone_by(design, variation) { baseline.variation } else { variation }
+    Trial(design, baseline, tried)
+  })
+
+  Lineup { baseline, variations, trials }
+}
+
+// A rerun that's the design again gets the design's sample. Worked out from its batch, it would
+// round differently, and could win what should be a tie.
+fn Lineup.worst_samples(
+  self,
+  design: Design,
+  requirement: Requirement,
+  as_designed: Sample,
+) -> List<Sample> fails Problem {
+  samples = requirement.worst_samples(design, @baseline, @trials)
+  List.filled_by(samples.size, at => {
+    variation = @variations[at]
+    if @trials[at].variation == variation {
+      samples[at]
+    } else {
+      Sample { ..as_designed, variation }
+    }
+  })
 }

@@ -5,7 +5,7 @@ part proofs/variation
 import ./batch { Batch, Rerun }
 import ./design { Design }
 import ./light { Ray }
-import ./model { films_of, seam_of, split_of, split_of_films, thickness_of }
+import ./model { films_of, is_design_again, seam_of, split_of, split_of_films, thickness_of }
 import ./optics { Change }
 import ./sense { can_combine_errors, design_makes_sense }
 
@@ -175,14 +175,12 @@ pub spec fn Variation.is_made_by(self, design: Design, change: Change) -> Bool {
 
   claim if result { change.end() <= design.layers.size }
 
-  change.end() <= design.layers.size
-    and change.seam() == seam_of(design, self)
-    and every at in 0..design.layers.size {
-      identical(
-        change.thickness_at(at, thickness_of(design, @baseline(), at)),
-        thickness_of(design, self, at),
-      )
-    }
+  change.end() == seam_of(design, self) and every at in 0..design.layers.size {
+    identical(
+      change.thickness_at(at, thickness_of(design, @baseline(), at)),
+      thickness_of(design, self, at),
+    )
+  }
 }
 
 // A variation with the change that it makes to its baseline, which is the same for every ray.
@@ -190,17 +188,20 @@ pub data Trial { variation: Variation, change: Change }
 
 pub fn Trial.new(design: Design, baseline: Baseline, variation: Variation) -> Trial {
   proved require design.has_its_materials(), baseline.is_of(design)
-  proved require variation.baseline() == baseline.variation
+  proved require variation.baseline() == baseline.variation, not is_design_again(design, variation)
   claim result.variation == variation and variation.is_made_by(design, result.change)
 
   after = baseline.changed_to(design, variation)
-  change = Change.between(baseline.thicknesses_nm, after)
-  is_as_designed = every at, layer in design.layers { after[at] == layer.thickness_nm }
-  if not is_as_designed { return Trial { variation, change } }
+  Trial { variation, change: Change.between(baseline.thicknesses_nm, after) }
+}
 
-  // A rerun without the only error is the design again, and has to round the same way to tie with
-  // it.
-  Trial { variation, change: Change { thicknesses_nm: after[..change.end()], is_from_back: true } }
+pub fn Baseline.is_undone_by(self, design: Design, variation: Variation) -> Bool {
+  proved require design.has_its_materials(), @is_of(design), variation.baseline() == @variation
+  claim result == is_design_again(design, variation)
+
+  if variation is not :rerun(_) { return false }
+  after = @changed_to(design, variation)
+  every at, layer in design.layers { after[at] == layer.thickness_nm }
 }
 
 // Only the layers that move are worked out again, or each rerun would draw all of its settings.

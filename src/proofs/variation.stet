@@ -10,7 +10,7 @@ pub proof fn change_gives_variation(
 
   spec changed = change.applied_to(films_of(design, variation.baseline(), ray))
   claim identical(
-    split_of_films(design, changed, change.seam(), ray),
+    split_of_films(design, changed, change.end(), ray),
     split_of(design, variation, ray),
   )
 
