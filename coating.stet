@@ -6,17 +6,22 @@ must not panic
 
 import ./src/batch { Batch, Plan }
 import ./src/design { Design }
-import ./src/estimate { Estimate, try_batches }
+import ./src/estimate {
+  Estimate, are_true_savings, count_failed, count_good, deserved_yield_status, has_most_saved_first,
+  is_worst_tried, no_trial_fails, try_batches,
+}
 import ./src/light { Light, LitDesign, Ray }
-import ./src/model { reflectance_of, split_of, thickness_of }
+import ./src/model {
+  films_of, reflectance_of, seam_of, split_of, split_of_films, thickness_of, wave_of,
+}
 import ./src/optics { Change }
 import ./src/problem { Problem }
 import ./src/report { Report }
 import ./src/requirement { Requirement }
 import ./src/sense {
   can_combine_errors, can_shine_on, design_makes_sense, has_indexes_at, is_fault_at,
-  is_fault_of_combining, is_fault_of_design, is_fault_of_job, is_fault_of_light, is_fault_of_sample,
-  job_makes_sense,
+  is_fault_of_batch, is_fault_of_combining, is_fault_of_design, is_fault_of_job, is_fault_of_light,
+  is_fault_of_sample, job_makes_sense,
 }
 import ./src/sensitivity { is_ranked, is_ranked_overall }
 import ./src/variation { Baseline, Variation, change_gives_variation }
@@ -143,6 +148,63 @@ export fn assess(design: Design, requirements: [Requirement]) -> Report fails Pr
 // Tries batches in which every error happens at once, and each of them again without each error.
 export fn estimate_yield(design: Design, requirements: [Requirement], plan: Plan) -> Estimate
     fails Problem {
+  // **No guesses.** Only input that makes sense is accepted, and all of it is, unless it overflows.
+  spec is_counted = 1 <= plan.batches <= 1_000_000
+  spec makes_sense =
+    job_makes_sense(design, requirements) and can_combine_errors(design) and is_counted
+  claim if makes_sense { succeeds or fails :overflow(_) } else { fails }
+
+  // The reason for a refusal is true.
+  claim if fails problem {
+    is_fault_of_job(problem, design, requirements)
+      or is_fault_of_combining(problem, design)
+      or (problem == :bad_batch_count(plan.batches) and not is_counted)
+      or any number in 0..plan.batches {
+        is_fault_of_batch(problem, design, requirements, plan.batch(number))
+      }
+  }
+
+  // **A good batch is good.** `batch_is_as_graphed` ties this to the thicknesses that a caller
+  // gets.
+  claim if succeeds {
+    result.good_batches == count_good(design, requirements, plan, plan.batches)
+      and identical(result.yield, F64(result.good_batches) / F64(plan.batches))
+  }
+
+  // **One verdict each.**
+  claim if succeeds {
+    result.verdicts.size == requirements.size and every at, verdict in result.verdicts {
+      verdict.failed_batches == count_failed(design, requirements[at], plan, plan.batches)
+        and is_worst_tried(verdict.worst, design, requirements[at], plan, plan.batches)
+    }
+  }
+
+  // **No false pass.**
+  claim if succeeds {
+    every at, verdict in result.verdicts {
+      if result.has_enough_margin or verdict.status == :enough_margin {
+        no_trial_fails(design, requirements[at], plan)
+      }
+    }
+  }
+
+  // Nor is a good design turned down.
+  claim if succeeds {
+    every at, verdict in result.verdicts {
+      verdict.status == deserved_yield_status(design, requirements[at], plan)
+    }
+  }
+
+  claim if succeeds {
+    result.has_enough_margin == result.verdicts.all(verdict => verdict.status == :enough_margin)
+  }
+
+  // **The worst error comes first.**
+  claim if succeeds {
+    are_true_savings(result.savings, design, requirements, plan)
+      and has_most_saved_first(result.savings)
+  }
+
   reported = assess(design, requirements).verdicts
   design.validate_combined_errors()
   plan.validate()
@@ -176,6 +238,34 @@ export fn batch_thicknesses(design: Design, batch: Batch) -> List<F64> fails Pro
   design.validate_combined_errors()
   batch.validate()
   Variation.batch(batch).thicknesses_nm(design)
+}
+
+// An estimate finds the very reflectances for a batch that a spectrum of its thicknesses has.
+pub proof fn batch_is_as_graphed(design: Design, batch: Batch, graphed: Design, ray: Ray) {
+  require design_makes_sense(graphed)
+  require graphed.incident_medium == design.incident_medium, graphed.substrate == design.substrate
+  require graphed.materials.size == design.materials.size, graphed.layers.size == design.layers.size
+  require every at, material in graphed.materials {
+    identical(material.index, design.materials[at].index)
+  }
+
+  require every at, layer in graphed.layers {
+    layer.material == design.layers[at].material
+      and identical(layer.thickness_nm, thickness_of(design, :batch(batch), at))
+  }
+
+  claim identical(
+    reflectance_of(design, :batch(batch), ray),
+    reflectance_of(graphed, :as_designed, ray),
+  )
+
+  prove identical(films_of(design, :batch(batch), ray), films_of(graphed, :as_designed, ray))
+  prove seam_of(design, :batch(batch)) == 0 and seam_of(graphed, :as_designed) == 0
+  prove identical(wave_of(design, :s, ray), wave_of(graphed, :s, ray))
+  prove identical(wave_of(design, :p, ray), wave_of(graphed, :p, ray))
+
+  spec films = films_of(design, :batch(batch), ray)
+  prove identical(split_of_films(design, films, 0, ray), split_of_films(graphed, films, 0, ray))
 }
 
 // Says what's wrong in words, for a person to read.

@@ -54,6 +54,8 @@ fn draw_bell(edit rng: random.Rng) -> F64 {
 pub data Rerun { batch: Batch, without: Source }
 
 pub fn Rerun.setting(self, source: Source) -> F64 {
+  claim -1.0 <= result <= 1.0
+
   if source == @without { 0.0 } else { @batch.setting(source) }
 }
 
@@ -69,4 +71,8 @@ pub fn Plan.validate(self) fails Problem {
   if not 1 <= @batches <= max_batches { fail :bad_batch_count(@batches) }
 }
 
-pub fn Plan.batch(self, number: Int) -> Batch { Batch { number, seed: @seed, spread: @spread } }
+pub fn Plan.batch(self, number: Int) -> Batch {
+  claim result.number == number and result.seed == @seed and result.spread == @spread
+
+  Batch { number, seed: @seed, spread: @spread }
+}

@@ -85,7 +85,8 @@ pub fn Design.validate_combined_errors(self) fails Problem {
   for at, layer in @layers {
     own_nm = layer.error.nm_at(layer.thickness_nm)
     shared_nm = @materials[layer.material].shared_error.nm_at(layer.thickness_nm)
-    if not own_nm + shared_nm <= layer.thickness_nm { fail :combined_errors_exceed_thickness(at) }
+    thinnest_nm = layer.thickness_nm + (-own_nm - shared_nm)
+    if not thinnest_nm >= 0.0 { fail :combined_errors_exceed_thickness(at) }
   }
 }
 

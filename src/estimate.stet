@@ -1,11 +1,14 @@
 // Counts how many trial batches are good, and which error costs the most of them.
 
-import ./batch { Plan }
+part proofs/estimate
+
+import ./batch { Batch, Plan, Rerun, max_batches }
 import ./design { Design }
-import ./outcome { Finding, meets, meets_all, try_batch }
+import ./outcome { Finding, are_reported, meets, meets_all, try_batch }
 import ./problem { Problem }
-import ./requirement { Requirement, Sample }
-import ./variation { Source, Variation, sources }
+import ./requirement { Requirement, Sample, leaves_less, margin_means_met }
+import ./sense { is_fault_of_batch }
+import ./variation { Source, Variation, has_each_error_once, sources }
 import ./verdict { Status, Verdict, status_of }
 
 // How one requirement does over the report's variations, every batch and every rerun.
@@ -39,65 +42,215 @@ pub data Estimate {
   verdicts: List<YieldVerdict>,
 }
 
-// Whether it's one of the report's variations, or is one of the first `count` batches or their
-// reruns.
-pub spec fn is_tried(variation: Variation, design: Design, plan: Plan, count: Int) -> Bool {
-  variation.is_tested(design)
-    or (variation.baseline() is :batch(batch)
-      and 0 <= batch.number < count
-      and batch.seed == plan.seed
-      and batch.spread == plan.spread
-      and variation.is_tested_with(design, :batch(batch)))
+// Whether it's one of the report's variations, or one of the first `count` batches or their reruns.
+spec fn is_tried(variation: Variation, design: Design, plan: Plan, count: Int) -> Bool {
+  match variation {
+    :batch(batch) => is_among(batch, plan, count)
+    :rerun(rerun) => is_among(rerun.batch, plan, count) and rerun.without.is_in(design)
+    else => variation.is_tested(design)
+  }
 }
 
-pub spec fn good_batches(
+spec fn is_among(batch: Batch, plan: Plan, count: Int) -> Bool {
+  0 <= batch.number < count and batch.seed == plan.seed and batch.spread == plan.spread
+}
+
+pub spec fn count_good(design: Design, requirements: [Requirement], plan: Plan, count: Int) -> Int {
+  require 0 <= count <= 1_000_000
+
+  range_list(0, count).count(number => meets_all(design, :batch(plan.batch(number)), requirements))
+}
+
+spec fn count_good_reruns(
   design: Design,
   requirements: [Requirement],
   plan: Plan,
   count: Int,
+  without: Source,
 ) -> Int {
-  range_list(0, count).count(number => meets_all(design, :batch(plan.batch(number)), requirements))
+  require 0 <= count <= 1_000_000
+
+  range_list(0, count).count(number => {
+    meets_all(design, :rerun(Rerun { batch: plan.batch(number), without }), requirements)
+  })
 }
 
-pub spec fn failed_batches(
+pub spec fn count_failed(design: Design, requirement: Requirement, plan: Plan, count: Int) -> Int {
+  require 0 <= count <= 1_000_000
+
+  range_list(0, count).count(number => not meets(design, :batch(plan.batch(number)), requirement))
+}
+
+// Whether the sample is a real one of a variation that's tried, and no other has less margin.
+pub spec fn is_worst_tried(
+  worst: Sample,
   design: Design,
   requirement: Requirement,
   plan: Plan,
   count: Int,
-) -> Int {
-  range_list(0, count).count(number => not meets(design, :batch(plan.batch(number)), requirement))
+) -> Bool {
+  opaque
+  is_tried(worst.variation, design, plan, count)
+    and requirement.is_true_sample(design, worst.variation, worst)
+    and every variation: Variation {
+      if is_tried(variation, design, plan, count) {
+        requirement.always_leaves(design, variation, worst.margin)
+      }
+    }
+}
+
+// What the customer needs, in words that have nothing to do with margins.
+pub spec fn no_trial_fails(design: Design, requirement: Requirement, plan: Plan) -> Bool {
+  every variation: Variation {
+    if is_tried(variation, design, plan, plan.batches) { requirement.is_met(design, variation) }
+  }
+}
+
+pub spec fn deserved_yield_status(design: Design, requirement: Requirement, plan: Plan) -> Status {
+  opaque
+  if not requirement.is_met(design, :as_designed) { return :fails_as_designed }
+
+  has_room = every variation: Variation {
+    if is_tried(variation, design, plan, plan.batches) {
+      requirement.always_leaves(design, variation, 1e-9)
+    }
+  }
+
+  if has_room { :enough_margin } else { :too_little_margin }
+}
+
+// Whether each error is here once, with the batches that removing it would save.
+pub spec fn are_true_savings(
+  savings: [Saving],
+  design: Design,
+  requirements: [Requirement],
+  plan: Plan,
+) -> Bool {
+  require 0 <= plan.batches <= 1_000_000
+
+  has_each_error_once(savings.map(saving => saving.source), design) and every saving in savings {
+    saving.saved_batches
+      == count_good_reruns(design, requirements, plan, plan.batches, saving.source)
+        - count_good(design, requirements, plan, plan.batches)
+  }
+}
+
+pub spec fn has_most_saved_first(savings: [Saving]) -> Bool {
+  every at, later in savings {
+    every earlier in 0..at { savings[earlier].saved_batches >= later.saved_batches }
+  }
+}
+
+pub spec fn YieldVerdict.is_true(
+  self,
+  design: Design,
+  requirement: Requirement,
+  plan: Plan,
+) -> Bool {
+  require 0 <= plan.batches <= 1_000_000
+
+  @failed_batches == count_failed(design, requirement, plan, plan.batches)
+    and is_worst_tried(@worst, design, requirement, plan, plan.batches)
+    and @status == deserved_yield_status(design, requirement, plan)
+    and (@status != :enough_margin or no_trial_fails(design, requirement, plan))
 }
 
 // What the batches so far have shown of one requirement.
 data Tally { failed_batches: Int, worst: Sample }
 
+spec fn Tally.is_of_first(
+  self,
+  count: Int,
+  design: Design,
+  requirement: Requirement,
+  plan: Plan,
+) -> Bool {
+  opaque
+
+  claim if result { 0 <= @failed_batches <= count }
+
+  0 <= count <= 1_000_000
+    and @failed_batches == count_failed(design, requirement, plan, count)
+    and is_worst_tried(@worst, design, requirement, plan, count)
+}
+
 // A tie keeps the earlier sample.
 fn Tally.after(self, finding: Finding) -> Tally {
+  proved require @failed_batches < max_batches
+
   Tally {
     failed_batches: @failed_batches + Int(not finding.is_met),
     worst: if finding.worst.margin < @worst.margin { finding.worst } else { @worst },
   }
 }
 
-// The verdicts are the report's.
 pub fn try_batches(
   design: Design,
   requirements: [Requirement],
   reported: [Verdict],
   plan: Plan,
 ) -> Estimate fails Problem {
+  proved require are_reported(reported, design, requirements), 1 <= plan.batches <= max_batches
+  claim if fails problem {
+    any number in 0..plan.batches {
+      is_fault_of_batch(problem, design, requirements, plan.batch(number))
+    }
+  }
+
+  claim if succeeds {
+    result.good_batches == count_good(design, requirements, plan, plan.batches)
+      and identical(result.yield, F64(result.good_batches) / F64(plan.batches))
+  }
+
+  claim if succeeds {
+    are_true_savings(result.savings, design, requirements, plan)
+      and has_most_saved_first(result.savings)
+  }
+
+  claim if succeeds {
+    result.verdicts.size == requirements.size
+      and every at, verdict in result.verdicts { verdict.is_true(design, requirements[at], plan) }
+  }
+
+  claim if succeeds {
+    result.has_enough_margin == result.verdicts.all(verdict => verdict.status == :enough_margin)
+  }
+
   errors = sources(design)
   var good = 0, good_without = List.filled(errors.size, 0)
   var tallies = reported.map(verdict => Tally { failed_batches: 0, worst: verdict.worst })
   for number in 0..plan.batches {
+    invariant good == count_good(design, requirements, plan, number)
+    invariant good_without.size == errors.size and tallies.size == requirements.size
+    invariant every at, count in good_without {
+      0 <= count <= number
+        and count == count_good_reruns(design, requirements, plan, number, errors[at])
+    }
+
+    invariant every at, tally in tallies {
+      tally.is_of_first(number, design, requirements[at], plan)
+    }
+
     outcome = try_batch(design, requirements, reported, errors, plan.batch(number))
     good += Int(outcome.is_good)
-    for at, is_good in outcome.is_good_without { good_without[at] += Int(is_good) }
-    for at, finding in outcome.findings { tallies[at] = tallies[at].after(finding) }
+    good_without =
+      List.filled_by(errors.size, at => good_without[at] + Int(outcome.is_good_without[at]))
+    tallies = List.filled_by(tallies.size, at => {
+      proof tally_stays_true(
+        tallies[at],
+        outcome.findings[at],
+        design,
+        requirements[at],
+        plan,
+        number,
+      )
+      tallies[at].after(outcome.findings[at])
+    })
   }
 
   verdicts = List.filled_by(tallies.size, at => {
     Tally { failed_batches, worst } = tallies[at]
+    proof status_is_deserved(reported[at], worst, design, requirements[at], plan)
     YieldVerdict { status: status_of(reported[at].as_designed, worst), failed_batches, worst }
   })
 
@@ -113,12 +266,27 @@ pub fn try_batches(
 
 // The sort is stable, so errors that tie keep their order.
 fn rank_savings(errors: [Source], good: Int, good_without: [Int]) -> List<Saving> {
+  proved require good_without.size == errors.size,
+    good >= 0,
+    every count in good_without { count >= 0 }
+  claim has_most_saved_first(result)
+  claim is_permutation(result.map(saving => saving.source), errors)
+  claim every saving in result {
+    any at, source in errors {
+      saving.source == source and saving.saved_batches == good_without[at] - good
+    }
+  }
+
   savings = List.filled_by(errors.size, at => Saving {
     source: errors[at],
     saved_batches: good_without[at] - good,
   })
 
-  savings.sorted_by(saving => -saving.saved_batches)
+  spec unranked = savings
+  prove unranked.map(saving => saving.source) == errors
+  ranked = savings.sorted_by(saving => -saving.saved_batches)
+  proof permutation_map(ranked, unranked, saving => saving.source)
+  ranked
 }
 
 // The usual form of Wilson's bound subtracts, and with no good batches it can round to under 0.

@@ -120,6 +120,7 @@ pub fn LitDesign.new(design: Design, baseline: Baseline, ray: Ray) -> LitDesign 
     thickness_nm: baseline.thicknesses_nm[at],
   })
 
+  prove identical(films[..], films_of(design, baseline.variation, ray))
   passages = ray.polarization.planes().map(plane => {
     Passage(Wave(plane, ray.wavelength_nm, ray.angle_deg, incident, substrate), films)
   })

@@ -24,6 +24,11 @@ pub spec fn thickness_of(design: Design, variation: Variation, at: Int) -> F64 {
     identical(result, same.thickness_nm)
   }
 
+  // A thickness of 0 has the same sign in every variation.
+  claim if design.layers.get(at) is some(same) and result == 0.0 {
+    identical(result, if same.thickness_nm == 0.0 { same.thickness_nm } else { 0.0 })
+  }
+
   layer = design.layers.get(at) else return F64.nan()
   material = design.materials.get(layer.material) else return F64.nan()
   own = layer.error.nm + layer.error.fraction * layer.thickness_nm

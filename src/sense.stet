@@ -87,7 +87,7 @@ pub spec fn is_fault_of_design(problem: Problem, design: Design) -> Bool {
 spec fn errors_fit_together(design: Design, layer: Layer) -> Bool {
   material = design.materials.get(layer.material) else return true
   (own, shared, nm) = (layer.error, material.shared_error, layer.thickness_nm)
-  (own.nm + own.fraction * nm) + (shared.nm + shared.fraction * nm) <= nm
+  nm + (-(own.nm + own.fraction * nm) - (shared.nm + shared.fraction * nm)) >= 0.0
 }
 
 pub spec fn can_combine_errors(design: Design) -> Bool {

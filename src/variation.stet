@@ -128,6 +128,7 @@ fn Variation.thickness_nm(self, design: Design, at: Int) -> F64 {
     }
   }
 
+  proof no_batch_is_negative(design, self, at)
   (own, shared) = (Source.layer(at), Source.material(design.layers[at].material))
   shift = match self {
     :as_designed => 0.0
@@ -192,6 +193,10 @@ pub fn Trial.new(design: Design, baseline: Baseline, variation: Variation) -> Tr
   claim result.variation == variation and variation.is_made_by(design, result.change)
 
   after = baseline.changed_to(design, variation)
+  prove every at, nm in after {
+    if nm == baseline.thicknesses_nm[at] { identical(nm, baseline.thicknesses_nm[at]) }
+  }
+
   Trial { variation, change: Change.between(baseline.thicknesses_nm, after) }
 }
 

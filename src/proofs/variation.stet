@@ -16,3 +16,52 @@ pub proof fn change_gives_variation(
 
   prove identical(changed, films_of(design, variation, ray))
 }
+
+proof fn no_batch_is_negative(design: Design, variation: Variation, at: Int) {
+  require 0 <= at < design.layers.size
+
+  spec applies =
+    design_makes_sense(design) and can_combine_errors(design) and variation is :batch(_) | :rerun(_)
+  claim if applies { thickness_of(design, variation, at) >= 0.0 }
+
+  if not applies { return }
+  layer = design.layers[at]
+  nm = layer.thickness_nm
+  own = layer.error.nm_at(nm)
+  shared = design.materials[layer.material].shared_error.nm_at(nm)
+  match variation {
+    :batch(batch) => no_settings_are_thinner(
+      nm,
+      own,
+      shared,
+      batch.setting(:layer(at)),
+      batch.setting(:material(layer.material)),
+    )
+    :rerun(rerun) => no_settings_are_thinner(
+      nm,
+      own,
+      shared,
+      rerun.setting(:layer(at)),
+      rerun.setting(:material(layer.material)),
+    )
+    else => {}
+  }
+}
+
+proof fn no_settings_are_thinner(
+  nm: F64,
+  own: F64,
+  shared: F64,
+  own_setting: F64,
+  shared_setting: F64,
+) {
+  require nm.is_finite(), 0.0 <= own <= nm, 0.0 <= shared <= nm, nm + (-own - shared) >= 0.0
+  require -1.0 <= own_setting <= 1.0, -1.0 <= shared_setting <= 1.0
+  claim nm + (own * own_setting + shared * shared_setting) >= 0.0
+
+  prove -own <= own * own_setting <= own
+  prove -shared <= shared * shared_setting <= shared
+  prove -own - shared == -own + -shared
+  prove -own + -shared <= own * own_setting + -shared
+  prove own * own_setting + -shared <= own * own_setting + shared * shared_setting
+}
