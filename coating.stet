@@ -11,9 +11,7 @@ import ./src/estimate {
   is_worst_tried, no_trial_fails, try_batches,
 }
 import ./src/light { Light, LitDesign, Ray }
-import ./src/model {
-  films_of, reflectance_of, seam_of, split_of, split_of_films, thickness_of, wave_of,
-}
+import ./src/model { films_of, reflectance_of, seam_of, split_of, thickness_of }
 import ./src/optics { Change }
 import ./src/problem { Problem }
 import ./src/report { Report }
@@ -261,11 +259,6 @@ pub proof fn batch_is_as_graphed(design: Design, batch: Batch, graphed: Design, 
 
   prove identical(films_of(design, :batch(batch), ray), films_of(graphed, :as_designed, ray))
   prove seam_of(design, :batch(batch)) == 0 and seam_of(graphed, :as_designed) == 0
-  prove identical(wave_of(design, :s, ray), wave_of(graphed, :s, ray))
-  prove identical(wave_of(design, :p, ray), wave_of(graphed, :p, ray))
-
-  spec films = films_of(design, :batch(batch), ray)
-  prove identical(split_of_films(design, films, 0, ray), split_of_films(graphed, films, 0, ray))
 }
 
 // Says what's wrong in words, for a person to read.

@@ -6,7 +6,7 @@ import ./batch { Batch, Plan, Rerun, max_batches }
 import ./design { Design }
 import ./outcome { Finding, are_reported, meets, meets_all, try_batch }
 import ./problem { Problem }
-import ./requirement { Requirement, Sample, leaves_less, margin_means_met }
+import ./requirement { Requirement, Sample, margin_means_met }
 import ./sense { is_fault_of_batch }
 import ./variation { Source, Variation, has_each_error_once, sources }
 import ./verdict { Status, Verdict, status_of }
@@ -282,11 +282,8 @@ fn rank_savings(errors: [Source], good: Int, good_without: [Int]) -> List<Saving
     saved_batches: good_without[at] - good,
   })
 
-  spec unranked = savings
-  prove unranked.map(saving => saving.source) == errors
-  ranked = savings.sorted_by(saving => -saving.saved_batches)
-  proof permutation_map(ranked, unranked, saving => saving.source)
-  ranked
+  prove savings.map(saving => saving.source) == errors
+  savings.sorted_by(saving => -saving.saved_batches)
 }
 
 // The usual form of Wilson's bound subtracts, and with no good batches it can round to under 0.

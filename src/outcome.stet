@@ -5,7 +5,7 @@ part proofs/outcome
 import ./batch { Batch, Rerun }
 import ./design { Design }
 import ./light { Ray }
-import ./model { films_of, is_design_again, reflectance_of }
+import ./model { is_design_again, reflectance_of }
 import ./problem { Problem }
 import ./requirement { Requirement, Sample, leaves_less }
 import ./sense { design_makes_sense, is_fault_of_batch, is_fault_of_testing, job_makes_sense }

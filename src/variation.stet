@@ -193,10 +193,6 @@ pub fn Trial.new(design: Design, baseline: Baseline, variation: Variation) -> Tr
   claim result.variation == variation and variation.is_made_by(design, result.change)
 
   after = baseline.changed_to(design, variation)
-  prove every at, nm in after {
-    if nm == baseline.thicknesses_nm[at] { identical(nm, baseline.thicknesses_nm[at]) }
-  }
-
   Trial { variation, change: Change.between(baseline.thicknesses_nm, after) }
 }
 

@@ -23,12 +23,7 @@ proof fn tally_stays_true(
     if is_tried(variation, design, plan, number + 1) {
       requirement.always_leaves(design, variation, worst.margin)
     }
-  } by {
-    spec bound = if is_tried(variation, design, plan, number) { tally.worst } else { finding.worst }
-    leaves_less(requirement, design, Sample { ..bound, variation }, worst.margin)
   }
-
-  prove is_worst_tried(worst, design, requirement, plan, number + 1)
 }
 
 proof fn status_is_deserved(

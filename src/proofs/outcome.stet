@@ -14,8 +14,6 @@ proof fn design_again_has_its_sample(
   if not is_design_again(design, variation) { return }
   prove every ray: Ray {
     identical(reflectance_of(design, variation, ray), reflectance_of(design, :as_designed, ray))
-  } by {
-    prove identical(films_of(design, variation, ray), films_of(design, :as_designed, ray))
   }
 }
 
@@ -27,8 +25,6 @@ proof fn worst_sample_decides(
 ) {
   require requirement.is_worst_sample(design, variation, sample)
   claim sample.has_room() == meets(design, variation, requirement)
-
-  if sample.has_room() { leaves_less(requirement, design, sample, 1e-9) }
 }
 
 proof fn rows_decide_each(

@@ -14,6 +14,7 @@ pub proof fn change_gives_variation(
     split_of(design, variation, ray),
   )
 
+  // The two stacks have the same films, as well as the same seam.
   prove identical(changed, films_of(design, variation, ray))
 }
 
