@@ -1,6 +1,6 @@
 import math { pi, tau }
 
-import ./src/batch { Spread }
+import ./src/batch { Rerun, Spread }
 import ./src/design { Layer, Material, ThicknessError }
 import ./src/light { Polarization }
 import ./src/problem { MissingIndex, Overflow }
@@ -114,6 +114,11 @@ test "no real job overflows" (
   light = Light { wavelengths_nm: [1.0, 400.0, 550.0, 1e6], angles_deg, polarization }
   expect spectrum(design, light) succeeds
   expect assess(design, [Requirement { light, max_reflectance: 0.5 }]) succeeds
+
+  var halved = copy design
+  for edit material in halved.materials { material.shared_error.fraction = 0.5 }
+  for edit one in halved.layers { one.error.fraction = 0.5 }
+  expect estimate_yield(halved, [Requirement { light, max_reflectance: 0.5 }], even(2)) succeeds
 }
 
 // A prism, a gap of air, and a film that can guide light along a substrate.
@@ -493,4 +498,32 @@ test "a rerun without the only error ties with the design, however many layers r
 
   expect estimate_yield(design, [at_most(0.05)], even(3)).verdicts[0].worst.variation
     == :as_designed
+}
+
+test "ties go to the report, then the earliest batch, and then its reruns in order" {
+  // Each error is one step between floats, so that many variations have the same thicknesses.
+  thick_nm = 3e9 + 25.0
+  error = ThicknessError { nm: thick_nm.nextafter(4e9) - thick_nm }
+  var design = on_glass(List.filled(2, Layer { ..layer(fluoride, thick_nm), error }))
+  design.materials[fluoride].shared_error = error
+  errors = [Source.layer(0), Source.layer(1), Source.material(fluoride)]
+  plan = Plan { ..even(8), seed: each(0..200) }
+
+  reported = assess(design, [at_most(0.05)]).verdicts[0].worst
+  var expected = reported.variation, least = reported.margin
+  for number in 0..plan.batches {
+    batch = plan.batch(number)
+    reruns = errors.map(without => Variation.rerun(Rerun { batch, without }))
+    for variation in [Variation.batch(batch)] + reruns {
+      stack = on_glass(variation.thicknesses_nm(design).map(nm => layer(fluoride, nm)))
+      margin = 0.05 - spectrum(stack, head_on([552.0]))[0].reflectance
+      if margin < least { (expected, least) = (variation, margin) }
+    }
+  }
+
+  expect estimate_yield(design, [at_most(0.05)], plan).verdicts[0].worst.variation == expected
+}
+
+test "an estimate is refused if the report overflows" {
+  expect estimate_yield(single_layer(1e300, 0.0), [at_most(0.05)], even(1)) fails :overflow(_)
 }
