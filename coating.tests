@@ -502,12 +502,13 @@ test "a rerun without the only error ties with the design, however many layers r
 
 test "ties go to the report, then the earliest batch, and then its reruns in order" {
   // Each error is one step between floats, so that many variations have the same thicknesses.
-  thick_nm = 3e9 + 25.0
-  error = ThicknessError { nm: thick_nm.nextafter(4e9) - thick_nm }
+  seed = each(0..400)
+  thick_nm = each(3e9 + F64(seed), 1e17 + 1e15 * F64(seed))
+  error = ThicknessError { nm: thick_nm.nextafter(F64.infinity()) - thick_nm }
   var design = on_glass(List.filled(2, Layer { ..layer(fluoride, thick_nm), error }))
   design.materials[fluoride].shared_error = error
   errors = [Source.layer(0), Source.layer(1), Source.material(fluoride)]
-  plan = Plan { ..even(8), seed: each(0..200) }
+  plan = Plan { ..even(40), seed }
 
   reported = assess(design, [at_most(0.05)]).verdicts[0].worst
   var expected = reported.variation, least = reported.margin
