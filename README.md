@@ -1,7 +1,8 @@
 # Lens coating tolerance report
 
 A library for C++ that calculates how a stack of thin, transparent coatings reflects light, and
-shows which thickness error uses up most of the margin that a customer's limits allow.
+shows which thickness error uses up most of the margin that a customer's limits allow. It also
+estimates how many batches will be good, and which error costs the most of them.
 
 ## Build it, and run the sample
 
@@ -12,9 +13,11 @@ shows which thickness error uses up most of the margin that a customer's limits 
 [quote.cpp](hosts/cpp/quote.cpp) asks whether two machines could make an antireflection coating:
 
     Old coater: don't quote it
+      Yield: 63.05%, or 60.91% to be cautious
+      Costliest error: layer 1, which loses 163 of 2000 batches
       Reflects at most 0.6%: TOO LITTLE MARGIN
-        as designed          0.494% at 670 nm and 10 degrees, margin +0.106%
-        layer 2 too thin     0.663% at 670 nm and 10 degrees, margin -0.063%
+        0.494% at 670 nm and 10 degrees, margin +0.106%: as designed
+        1.377% at 475 nm and 0 degrees, margin -0.777%: batch 401
       ...
       Share of the margin that each error uses:
         layer 2    160%, against the 0.6% limit
@@ -56,6 +59,8 @@ int main() {
   angle, for s, p or unpolarized light.
 - `coating::assess(design, requirements)` gives a verdict for each requirement, with its margins and
   ranked sensitivities, and one ranking across all of them.
+- `coating::estimate_yield(design, requirements, plan)` tries batches with every error at once.
+- `coating::batch_thicknesses(design, batch)` gives the layers' thicknesses in one of those batches.
 
 Lengths are in nanometers, angles in degrees from the normal, and reflectances are fractions. **The
 first layer faces the light,** and the last is on the substrate. A material's index is a constant or
@@ -74,14 +79,50 @@ materials that each recur far apart are much slower.
 | `too_little_margin` | The design is within the limits, but it or a variation hasn't that much room. |
 | `fails_as_designed` | The design is outside the limits even with no errors. |
 
-The tested variations are **one error at a time, at both ends of its range**: each layer's own, and
-each material's shared one, which moves all of its layers together. So a verdict isn't a yield. It
-says nothing of errors in combination, or of wavelengths, angles and thicknesses between samples.
-A limit applies to every sample, and never to a band's average. The back of the lens isn't counted.
+A report's tested variations are **one error at a time, at both ends of its range**: each layer's
+own, and each material's shared one, which moves all of its layers together. For errors in
+combination, and thicknesses inside a range, use the estimate.
+
+Neither says anything of the wavelengths and angles between samples. A limit applies to every
+sample, and never to a band's average. The back of the lens isn't counted.
+
+## Estimate the yield
+
+```cpp
+const coating_Plan plan = {.batches = 10000, .seed = 1, .spread = coating_Spread_even};
+const auto estimate = coating::estimate_yield(design, requirements, plan);
+std::printf("%.1f%%, or %.1f%% to be cautious\n", 100 * estimate->yield,
+            100 * estimate->cautious_yield);
+
+const auto thicknesses =
+    coating::batch_thicknesses(design, {.number = 42, .seed = plan.seed, .spread = plan.spread});
+```
+
+A plan has 1 to 1,000,000 batches, which are numbered from 0. In each, every error gets a setting
+from -1 to 1, and moves its layers by that much of its size. With the `even` spread all settings are
+equally likely. With `bell` they're normal, with a standard deviation of 1/3, and draws outside the
+range are discarded. Two coaters with the same plan get the same settings. Each batch is also rerun
+without each error in turn.
+
+- `good_batches` have every sample of every requirement at least 1e-9 inside the limits. `yield` is
+  their fraction, and `cautious_yield` is the lower end of its Wilson score interval, with z = 1.96.
+- `savings` has each error's good reruns less the good batches, with the most first. That can be
+  negative.
+- `verdicts` has each requirement's failed batches, status and worst sample. Here the tested
+  variations are the report's, every batch and every rerun, so even a yield of 1 can have too little
+  margin. `has_enough_margin` says whether every verdict has enough.
+
+To graph a batch, give `spectrum` the design with that batch's thicknesses **and no errors**, since
+it refuses a layer that has become thinner than its error. If a worst sample is from a batch, its
+`variation.batch` can go straight to `batch_thicknesses`.
+
+Both calls refuse a layer whose own and shared errors together exceed its thickness, which a report
+accepts. A batch with its reruns usually takes about two thirds as long as a report, so 10,000
+batches of 21 layers at 100 samples take about 6 s. Memory doesn't grow with the number of batches.
 
 ## How far to trust it
 
-**Proved,** by the claims on `spectrum` and `assess` in [coating.stet](coating.stet):
+**Proved,** by the claims in [coating.stet](coating.stet), of a spectrum and a report:
 - A spectrum has one point for each wavelength and angle, in order, with the same reflectance that a
   report uses for the design with no errors, and the transmittance from the same calculation.
 - Every layer and every deposited material is tested both too thin and too thick, at every sample.
@@ -101,6 +142,19 @@ A limit applies to every sample, and never to a band's average. The back of the 
   is accepted, unless the formulas give no answer at some sample, which is refused as `overflow`.
   Every other refusal names a fault that the input really has.
 
+And of an estimate:
+- A batch's thickness is the designed one, plus each of the layer's two errors times its setting.
+  It's never negative.
+- The good batches are exactly those that meet every requirement. A batch's reflectances are, to the
+  last bit, those in a spectrum of the thicknesses that `batch_thicknesses` gives.
+- Each error is listed once, with its good reruns less the good batches, and the most saved is first.
+- Every requirement gets exactly one verdict, with the number of batches that fail it. No sample of
+  the report's variations, of any batch or of any rerun has less margin than its worst.
+- Nothing says there's enough margin if any of those is outside the limits. Each status is the one in
+  the table above, and the estimate has enough margin exactly when every verdict has.
+- Both calls refuse input that makes no sense, for a true reason. They accept all other input,
+  unless an estimate overflows at some sample.
+
 It's also proved that no input makes the library's code panic. An enum value that isn't in the
 header still stops the call, and coating.hpp throws `std::runtime_error`. A lack of memory throws
 that or `std::bad_alloc`, and the call frees what it held. Those two are only tested.
@@ -108,18 +162,24 @@ that or `std::bad_alloc`, and the call frees what it held. Those two are only te
 **Where the proofs stop.** They take "reflectance" to mean what [model.stet](src/model.stet) works
 out, in floating point. It shares the optical formulas with the library, and the formula for an
 index between two measurements. So no proof says that those are right, or how much they round.
+It shares the draw of a setting too, of which only the range is proved. The proofs assume that Stet's
+random library works as documented, and that a bell draw lands in its range in the end.
 
 **Checked on every call:** reflectance and transmittance add up to 1 within **1e-9**
 (`coating_tolerance`), at every sample of every variation. Both are worked out as fractions of their
 own sum, so this only catches a result that isn't a number. It says nothing of their accuracy.
 
 **Only tested:** the optical formulas, the formula between two measurements, that jobs of a real size
-get an answer, how ties are settled, the wording of a refusal, and coating.hpp.
+get an answer, how ties are settled, the wording of a refusal, and coating.hpp. So are the settings'
+spread and independence, the cautious yield, and that an estimate's memory doesn't grow.
 
-The tests use textbook cases, and compare spectra and whole reports with a
+The tests use textbook cases, and compare spectra, whole reports and whole estimates with a
 [brute-force model](hosts/cpp/reference.hpp) that uses another method, on constant and measured
 indexes, and on requirements that each have their own light. They agree within 1e-11, except where an
 input's last bit matters more. Right at the substrate's critical angle, that can be worth over 1e-7.
-On a sharp enough resonance it can change the whole answer and its verdict, or leave no answer. A
-140-layer filter, about 1e-13 nm wide, gets 18.5% at its center and passes a minimum of 10%, where
-the exact answer is 0.27%. `test/hosts.sh` runs the C++ tests.
+`test/hosts.sh` runs the C++ tests.
+
+**Very sharp resonances are a known limit.** There, rounding can change the whole answer, and with it
+a verdict or whether a batch is good. A 140-layer filter, about 1e-13 nm wide, gets 18.5% at its
+center and passes a minimum of 10%, where the exact answer is 0.27%. Rounding can also leave no
+answer, and then the whole call is refused as `overflow`.

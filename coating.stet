@@ -1,5 +1,5 @@
-// Calculates how a stack of thin, transparent coatings reflects light, and which thickness error
-// uses up most of the margin that a customer's limits allow.
+// Calculates how a stack of thin, transparent coatings reflects light, which thickness error uses
+// up most of the margin that a customer's limits allow, and how many batches will be good.
 
 // A panic would abort the quoting program.
 must not panic
