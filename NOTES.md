@@ -1,7 +1,9 @@
 # Notes
 
 ## Open questions
-None.
+- What should happen where a long reach continues an index to under 0.1 or over 100? The ticket
+  doesn't say, and a falling line even goes negative in the end. By rule 6, that wavelength is refused
+  like one beyond the reach. The reach itself is still valid, and nearer wavelengths get answers.
 
 ## Rules that must always hold
 1. **Light adds up.** Reflected and transmitted light add up to the incoming light, to within 1e-9
@@ -21,11 +23,19 @@ None.
    number meet every requirement, with every sample at least 1e-9 inside the limits.
 8. **The same luck.** An error's setting depends only on the seed, the spread, the batch's number
    and which error it is.
+9. **A reach only adds.** From a material's first measured point to its last, a valid reach changes
+   no answer.
+10. **One index.** A spectrum, a report and an estimate all use the same index for a material at a
+    wavelength.
 
 ## Other rules
 - One problem refuses the whole call. There are no partial reports or estimates.
-- An index under 0.1 or over 100 is refused.
-- A wavelength outside the measured points of a material that's in use is refused.
+- An index under 0.1 or over 100 is refused, whether it's given or continued.
+- A wavelength beyond the reach of a material that's in use is refused.
+- A reach's ends are the first wavelength less the reach and the last plus it, in floating point. So
+  with fractions an end can be off by its last bit: 400.1 nm with a reach of 0.2 just misses 399.9.
+- A reach that's negative, infinite or not a number is refused in every call, even if its material is
+  constant or isn't in use.
 - An error that's larger than its layer's thickness is refused, whether it's the layer's or shared.
 - A sample at the very center of a resonance that floating point can't resolve may be refused. One
   such sample, in any batch or rerun, refuses the whole estimate.
