@@ -174,6 +174,7 @@ test "a refusal's words say where to look, and for what" {
   (problem, start) = each(
     (Problem.bad_index(7), "materials[7] needs an index from 0.1 to 100"),
     (Problem.bad_shared_error(7), "materials[7] needs a finite shared error"),
+    (Problem.bad_reach(7), "materials[7] needs a finite reach"),
     (Problem.unknown_incident_medium, "the incident medium isn't"),
     (Problem.unknown_substrate, "the substrate isn't"),
     (Problem.unknown_layer_material(7), "layers[7] isn't made of"),

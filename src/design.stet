@@ -22,6 +22,8 @@ pub data Material {
   index: Dispersion,
   // Moves all of this material's layers the same way at once, as a miscalibrated monitor does.
   shared_error: ThicknessError = ThicknessError {},
+  // How far beyond its first and last measured wavelengths the material may be used.
+  reach_nm: F64 = 0.0,
 }
 
 pub data Layer {
@@ -61,6 +63,7 @@ pub fn Design.validate(self) fails Problem {
   for at, material in @materials {
     if not material.index.is_valid() { fail :bad_index(at) }
     if not material.shared_error.is_valid() { fail :bad_shared_error(at) }
+    if not is_amount(material.reach_nm) { fail :bad_reach(at) }
   }
 
   if not @has_material(@incident_medium) { fail :unknown_incident_medium }

@@ -1,4 +1,4 @@
-import ./samples { fluoride, layer, on_glass }
+import ./samples { air, fluoride, glass, layer, on_glass, titania }
 
 test "bare glass and a layer of no thickness are designs" {
   on_glass([]).validate()
@@ -49,4 +49,14 @@ test "an error may take a whole layer away, but no more" {
   }
 
   expect design.validate() fails :error_exceeds_thickness(1)
+}
+
+test "a reach may be any finite size but a negative one, whether or not it's needed" {
+  material = each(air, glass, fluoride, titania)
+  var design = on_glass([])
+  design.materials[material].reach_nm = each(-0.0, 1e-300, F64.max_value())
+  design.validate()
+
+  design.materials[material].reach_nm = each(-1e-300, F64.nan(), F64.infinity())
+  expect design.validate() fails :bad_reach(at) and at == material
 }

@@ -26,6 +26,7 @@ pub type Problem =
   | combined_errors_exceed_thickness(Int)
   | bad_batch_number(Int)
   | bad_batch_count(Int)
+  | bad_reach(Int)
 
 pub Problem is Shown {
   fn text(self) -> Text {
@@ -52,6 +53,7 @@ pub Problem is Shown {
         "layers[{layer}] is thinner than its own error and its material's shared one together"
       :bad_batch_number(number) => "a batch number of {number} isn't from 0 to {max_batches - 1}"
       :bad_batch_count(count) => "a count of {count} batches isn't from 1 to {max_batches}"
+      :bad_reach(material) => "materials[{material}] needs a finite reach that isn't negative"
     }
   }
 }

@@ -50,7 +50,9 @@ pub spec fn design_makes_sense(design: Design) -> Bool {
   claim if result { design.has_its_materials() }
 
   materials_do = every material in design.materials {
-    index_makes_sense(material.index) and error_makes_sense(material.shared_error)
+    index_makes_sense(material.index)
+      and error_makes_sense(material.shared_error)
+      and is_zero_or_over(material.reach_nm)
   }
 
   layers_do = every layer in design.layers {
@@ -73,6 +75,7 @@ pub spec fn is_fault_of_design(problem: Problem, design: Design) -> Bool {
     :bad_index(at) => materials.get(at) is some(material) and not index_makes_sense(material.index)
     :bad_shared_error(at) =>
       materials.get(at) is some(material) and not error_makes_sense(material.shared_error)
+    :bad_reach(at) => materials.get(at) is some(material) and not is_zero_or_over(material.reach_nm)
     :unknown_incident_medium => materials.get(design.incident_medium) is none
     :unknown_substrate => materials.get(design.substrate) is none
     :unknown_layer_material(at) =>

@@ -81,12 +81,14 @@ void print(const coating_Report& report, const coating_Estimate& estimate,
 
 void quote(const char* machine, coating_ThicknessError each, coating_ThicknessError shared) {
   const std::vector<coating_Material> materials = {
-      {.index = {.kind = coating_Dispersion_constant, .constant = 1.0}, .shared_error = {}},
+      {.index = {.kind = coating_Dispersion_constant, .constant = 1.0},
+       .shared_error = {}, .reach_nm = 0},
       {.index = {.kind = coating_Dispersion_measured, .measured = lend(crown_index)},
-       .shared_error = {}},
-      {.index = {.kind = coating_Dispersion_constant, .constant = 1.38}, .shared_error = shared},
+       .shared_error = {}, .reach_nm = 0},
+      {.index = {.kind = coating_Dispersion_constant, .constant = 1.38},
+       .shared_error = shared, .reach_nm = 0},
       {.index = {.kind = coating_Dispersion_measured, .measured = lend(tantala_index)},
-       .shared_error = shared},
+       .shared_error = shared, .reach_nm = 0},
   };
 
   const std::vector<coating_Layer> layers = {
