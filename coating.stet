@@ -245,6 +245,7 @@ pub proof fn batch_is_as_graphed(design: Design, batch: Batch, graphed: Design, 
   require graphed.materials.size == design.materials.size, graphed.layers.size == design.layers.size
   require every at, material in graphed.materials {
     identical(material.index, design.materials[at].index)
+      and identical(material.reach_nm, design.materials[at].reach_nm)
   }
 
   require every at, layer in graphed.layers {

@@ -2,6 +2,7 @@ import math { pi, tau }
 
 import ./src/batch { Rerun, Spread }
 import ./src/design { Layer, Material, ThicknessError }
+import ./src/dispersion { IndexPoint }
 import ./src/light { Polarization }
 import ./src/problem { MissingIndex, Overflow }
 import ./src/samples { air, fluoride, glass, head_on, layer, on_glass, titania }
@@ -528,4 +529,120 @@ test "ties go to the report, then the earliest batch, and then its reruns in ord
 
 test "an estimate is refused if the report overflows" {
   expect estimate_yield(single_layer(1e300, 0.0), [at_most(0.05)], even(1)) fails :overflow(_)
+}
+
+fn measured(points: [(F64, F64)], reach_nm: F64) -> Material {
+  listed = points.map(((wavelength_nm, index)) => IndexPoint { wavelength_nm, index })
+  Material { index: :measured(listed), reach_nm }
+}
+
+fn tantala(reach_nm: F64) -> Material {
+  measured([(400.0, 2.21), (550.0, 2.12), (700.0, 2.09)], reach_nm)
+}
+
+fn crown(reach_nm: F64) -> Material {
+  measured([(400.0, 1.531), (550.0, 1.519), (700.0, 1.513)], reach_nm)
+}
+
+fn bare(take substrate: Material) -> Design {
+  var design = on_glass([])
+  design.materials[glass] = substrate
+  design
+}
+
+// Whether it reflects this percentage, to four decimal places.
+fn Design.reflects(self, wavelength_nm: F64, percent: F64) -> Bool {
+  (100.0 * spectrum(self, head_on([wavelength_nm]))[0].reflectance).is_near(percent, 5e-5)
+}
+
+fn no_index(material: Int, wavelength_nm: F64) -> Problem {
+  :missing_index(MissingIndex { material, wavelength_nm })
+}
+
+test "a material reaches past both ends of its measurements" {
+  (nm, index, percent) =
+    each((380.0, 2.222, 14.3844), (390.0, 2.216, 14.2967), (720.0, 2.086, 12.3842))
+  design = bare(tantala(reach_nm: 20.0))
+  expect design.index_of(glass, nm).is_near(index, 1e-15)
+  expect design.reflects(nm, percent)
+}
+
+test "a reach changes nothing from the first measurement to the last" {
+  (nm, percent) = each((400.0, 14.2089), (475.0, 13.5489), (700.0, 12.4433))
+  design = bare(tantala(reach_nm: 20.0))
+  expect design.reflects(nm, percent)
+  expect spectrum(design, head_on([nm])) == spectrum(bare(tantala(reach_nm: 0.0)), head_on([nm]))
+}
+
+test "a wavelength beyond the reach is refused" {
+  (reach_nm, nm) = each((20.0, 379.999), (20.0, 720.001), (0.0, 399.999), (0.0, 700.001))
+  design = bare(tantala(reach_nm))
+  expect spectrum(design, head_on([nm])) fails problem and problem == no_index(glass, nm)
+}
+
+test "one laser line keeps its index on both sides" {
+  design = bare(measured([(633.0, 1.5)], reach_nm: 1.0))
+  expect design.reflects(each(632.0, 632.8, 634.0), 4.0)
+  expect spectrum(design, head_on([634.5])) fails problem and problem == no_index(glass, 634.5)
+}
+
+test "each material has its own reach" {
+  var design = bare(crown(reach_nm: 10.0))
+  design.layers.push(layer(design.materials.size, 100.0))
+  design.materials.push(tantala(reach_nm: 20.0))
+  expect design.reflects(390.0, 9.3963)
+  expect spectrum(design, head_on([385.0])) fails problem and problem == no_index(glass, 385.0)
+}
+
+test "the incident medium has a reach too" {
+  design = Design { ..bare(tantala(reach_nm: 20.0)), incident_medium: glass, substrate: air }
+  expect design.reflects(380.0, 14.3844)
+}
+
+test "a reach does nothing to a constant index" {
+  design = bare(Material { index: :constant(1.5), reach_nm: each(0.0, 50.0) })
+  expect design.reflects(each(200.0, 5000.0), 4.0)
+}
+
+fn coated_crown() -> Design {
+  var design = single_layer(100.0, 5.0)
+  design.materials[glass] = crown(reach_nm: 10.0)
+  design
+}
+
+fn wide_band() -> Requirement {
+  Requirement { light: head_on([390.0, 550.0, 710.0]), max_reflectance: 0.025 }
+}
+
+test "a band that's wider than the measurements gets a report and an estimate" {
+  verdict = assess(coated_crown(), [wide_band()]).verdicts[0]
+  (designed, worst) = (verdict.as_designed, verdict.worst)
+  expect designed.ray.wavelength_nm == 390.0 and designed.reflectance.is_near(0.023940, 5e-7)
+  expect verdict.status == :too_little_margin and worst.variation == :thicker(:layer(0))
+  expect worst.ray.wavelength_nm == 390.0 and worst.reflectance.is_near(0.027504, 5e-7)
+
+  plan = Plan { ..even(100_000), seed: each(-1, 7) }
+  expect estimate_yield(coated_crown(), [wide_band()], plan).yield.is_near(0.650, 0.01)
+}
+
+test "every call refuses a bad reach, even of a material that nothing uses" {
+  var design = coated_crown()
+  design.materials.push(tantala(reach_nm: each(-1.0, F64.infinity(), F64.nan())))
+  expect spectrum(design, wide_band().light) fails :bad_reach(4)
+  expect assess(design, [wide_band()]) fails :bad_reach(4)
+  expect estimate_yield(design, [wide_band()], even(100_000)) fails :bad_reach(4)
+  expect batch_thicknesses(design, even(1).batch(0)) fails :bad_reach(4)
+}
+
+test "an index that's continued below zero gets no verdict, and spoils no other wavelength" {
+  material = each(air, glass, fluoride)
+  var design = single_layer(100.0, 5.0)
+  design.materials[material] = tantala(reach_nm: 1e6)
+  expect assess(design, [wide_band()]) succeeds
+
+  far = Requirement { light: head_on([550.0, 20_000.0]), min_reflectance: 0.01 }
+  refusal = no_index(material, 20_000.0)
+  expect spectrum(design, far.light) fails of_spectrum and of_spectrum == refusal
+  expect assess(design, [far]) fails of_report and of_report == refusal
+  expect estimate_yield(design, [far], even(1)) fails of_estimate and of_estimate == refusal
 }

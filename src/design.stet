@@ -22,7 +22,9 @@ pub data Material {
   index: Dispersion,
   // Moves all of this material's layers the same way at once, as a miscalibrated monitor does.
   shared_error: ThicknessError = ThicknessError {},
-  // How far beyond its first and last measured wavelengths the material may be used.
+  // How far beyond its first and last measured wavelengths the material may be used. A constant
+  // index ignores it. Out there, the index is on the line through the two nearest points, or is
+  // that of the only point.
   reach_nm: F64 = 0.0,
 }
 
@@ -100,6 +102,6 @@ pub fn Design.index_of(self, material: Int, wavelength_nm: F64) -> F64 fails Pro
     identical(problem, :missing_index(MissingIndex { material, wavelength_nm }))
   }
 
-  @materials[material].index.index_at(wavelength_nm)
+  @materials[material].index.index_at(wavelength_nm, @materials[material].reach_nm)
     else fail :missing_index(MissingIndex { material, wavelength_nm })
 }

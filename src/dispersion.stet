@@ -1,6 +1,6 @@
 // How a transparent material's refractive index depends on the wavelength.
 
-import ./sense { index_makes_sense, is_known_at }
+import ./sense { continued_index, index_makes_sense, is_given_at, is_known_at }
 
 // No coating has an index under this. Far outside the range, the formulas would lose their digits.
 export const min_index = 0.1
@@ -31,9 +31,11 @@ pub fn Dispersion.is_valid(self) -> Bool {
   }
 }
 
-// Returns none outside the measured range, where any index would be a guess.
-pub fn Dispersion.index_at(self, wavelength_nm: F64) -> F64? {
-  claim if index_makes_sense(self) { (result is not none) == is_known_at(self, wavelength_nm) }
+// Returns none beyond the reach, and where an index would be continued to one that no material has.
+pub fn Dispersion.index_at(self, wavelength_nm: F64, reach_nm: F64) -> F64? {
+  claim if index_makes_sense(self) {
+    (result is not none) == is_known_at(self, wavelength_nm, reach_nm)
+  }
 
   // An index is a measured one, or is on the line between the two measurements beside it.
   claim if self is :constant(index) { identical(result, index) }
@@ -51,9 +53,22 @@ pub fn Dispersion.index_at(self, wavelength_nm: F64) -> F64? {
     }
   }
 
+  // Beyond the measurements it's continued from the nearer end, and is one that could be measured.
+  claim if index_makes_sense(self) and not is_given_at(self, wavelength_nm) {
+    if self is :measured(points) and result is some(index) {
+      identical(index, continued_index(points, wavelength_nm)) and 0.1 <= index <= 100.0
+    }
+  }
+
+  // With no reach, nothing is continued.
+  claim if index_makes_sense(self) and reach_nm == 0.0 {
+    (result is not none) == is_given_at(self, wavelength_nm)
+  }
+
   match self {
     :constant(index) => index
-    :measured(points) => interpolate(points, wavelength_nm)
+    :measured(points) =>
+      interpolate(points, wavelength_nm) else extrapolate(points, wavelength_nm, reach_nm)
   }
 }
 
@@ -63,6 +78,25 @@ fn interpolate(points: [IndexPoint], wavelength_nm: F64) -> F64? {
   if above.wavelength_nm == wavelength_nm { return above.index }
 
   index_on_line(try points.get(next - 1), above, wavelength_nm)
+}
+
+fn extrapolate(points: [IndexPoint], wavelength_nm: F64, reach_nm: F64) -> F64? {
+  first = try points.first()
+  last = try points.last()
+  if not first.wavelength_nm - reach_nm <= wavelength_nm <= last.wavelength_nm + reach_nm {
+    return none
+  }
+
+  index = if points.size == 1 {
+    first.index
+  } else if wavelength_nm < first.wavelength_nm {
+    index_on_line(first, points[1], wavelength_nm)
+  } else {
+    index_on_line(points[points.size - 2], last, wavelength_nm)
+  }
+
+  // A sloping line leaves the range of indexes in the end, and may even go negative.
+  if is_index(index) { index } else { none }
 }
 
 fn index_on_line(below: IndexPoint, above: IndexPoint, wavelength_nm: F64) -> F64 {

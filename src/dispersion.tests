@@ -4,26 +4,48 @@ fn measured(points: [(F64, F64)]) -> Dispersion {
 
 fn titania() -> Dispersion { measured([(400.0, 2.5), (500.0, 2.25), (700.0, 2.0)]) }
 
-expect Dispersion.constant(1.38).index_at(10_600.0) == 1.38
+expect Dispersion.constant(1.38).index_at(10_600.0, reach_nm: 0.0) == 1.38
 
 test "measured points are kept exactly, and joined by straight lines" {
   expect titania().is_valid()
-  expect titania().index_at(400.0) == 2.5
-  expect titania().index_at(425.0) == 2.4375
-  expect titania().index_at(500.0) == 2.25
-  expect titania().index_at(600.0) == 2.125
-  expect titania().index_at(700.0) == 2.0
+  expect titania().index_at(400.0, reach_nm: 0.0) == 2.5
+  expect titania().index_at(425.0, reach_nm: 0.0) == 2.4375
+  expect titania().index_at(500.0, reach_nm: 0.0) == 2.25
+  expect titania().index_at(600.0, reach_nm: 0.0) == 2.125
+  expect titania().index_at(700.0, reach_nm: 0.0) == 2.0
 }
 
 test "nothing is guessed outside the measured range" {
-  expect titania().index_at(each(399.999, 700.001, F64.nan())) is none
+  expect titania().index_at(each(399.999, 700.001, F64.nan()), reach_nm: 0.0) is none
 }
 
 test "one point covers one laser line" {
   line = measured([(632.8, 1.457)])
   expect line.is_valid()
-  expect line.index_at(632.8) == 1.457
-  expect line.index_at(633.0) is none
+  expect line.index_at(632.8, reach_nm: 0.0) == 1.457
+  expect line.index_at(633.0, reach_nm: 0.0) is none
+}
+
+test "each end continues the line through its own two points, as far as the reach" {
+  zigzag = measured([(400.0, 2.0), (500.0, 2.5), (600.0, 1.5), (800.0, 1.75)])
+  expect zigzag.index_at(350.0, reach_nm: 100.0) == 1.75
+  expect zigzag.index_at(300.0, reach_nm: 100.0) == 1.5
+  expect zigzag.index_at(900.0, reach_nm: 100.0) == 1.875
+
+  too_far = each(300.0.nextafter(0.0), 900.0.nextafter(1e3), F64.nan())
+  expect zigzag.index_at(too_far, reach_nm: 100.0) is none
+}
+
+test "a line isn't continued to an index under 0.1 or over 100" {
+  steep = measured([(400.0, 2.0), (401.0, 3.0)])
+  expect steep.index_at(398.125, reach_nm: 200.0) == 0.125
+  expect steep.index_at(498.0, reach_nm: 200.0) == 100.0
+  expect steep.index_at(each(398.0625, 398.0, 396.5, 498.001), reach_nm: 200.0) is none
+}
+
+test "a reach has no upper limit" {
+  flat = each(measured([(400.0, 1.5)]), measured([(400.0, 1.5), (700.0, 1.5)]))
+  expect flat.index_at(each(1e-300, F64.max_value()), reach_nm: F64.max_value()) == 1.5
 }
 
 test "indexes and wavelengths are positive and finite" {

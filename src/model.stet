@@ -119,5 +119,5 @@ pub spec fn wave_of(design: Design, plane: Plane, ray: Ray) -> Wave {
 
 spec fn index_of(design: Design, at: Int, ray: Ray) -> F64 {
   material = design.materials.get(at) else return F64.nan()
-  material.index.index_at(ray.wavelength_nm) else F64.nan()
+  material.index.index_at(ray.wavelength_nm, material.reach_nm) else F64.nan()
 }

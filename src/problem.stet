@@ -19,6 +19,7 @@ pub type Problem =
   | no_samples(Int)
   | bad_wavelength(F64)
   | bad_angle(F64)
+  // The wavelength is beyond the reach, or the index continued to it is under 0.1 or over 100.
   | missing_index(MissingIndex)
   // Floating point has no answer, for an absurd size or at the center of a very sharp resonance.
   | overflow(Overflow)

@@ -3,7 +3,7 @@
 
 import ./batch { Batch }
 import ./design { Design, Layer, ThicknessError }
-import ./dispersion { Dispersion }
+import ./dispersion { Dispersion, IndexPoint }
 import ./light { Light, Ray }
 import ./model { split_of }
 import ./problem { MissingIndex, Problem }
@@ -26,12 +26,34 @@ pub spec fn index_makes_sense(index: Dispersion) -> Bool {
   }
 }
 
-pub spec fn is_known_at(index: Dispersion, wavelength_nm: F64) -> Bool {
+// Whether the index is constant, or the wavelength is from its first measured point to its last.
+pub spec fn is_given_at(index: Dispersion, wavelength_nm: F64) -> Bool {
   match index {
     :constant(_) => true
     :measured(points) => points.size > 0
       and points[0].wavelength_nm <= wavelength_nm <= points[points.size - 1].wavelength_nm
   }
+}
+
+// The index at a wavelength that's below the first point or above the last.
+pub spec fn continued_index(points: [IndexPoint], wavelength_nm: F64) -> F64 {
+  first = points.first() else return F64.nan()
+  if points.size == 1 { return first.index }
+
+  at = if wavelength_nm < first.wavelength_nm { 0 } else { points.size - 2 }
+  (left, right) = (points[at], points[at + 1])
+  along = (wavelength_nm - left.wavelength_nm) / (right.wavelength_nm - left.wavelength_nm)
+  left.index + along * (right.index - left.index)
+}
+
+pub spec fn is_known_at(index: Dispersion, wavelength_nm: F64, reach_nm: F64) -> Bool {
+  if is_given_at(index, wavelength_nm) { return true }
+
+  index is :measured(points)
+    and points.size > 0
+    and wavelength_nm >= points[0].wavelength_nm - reach_nm
+    and wavelength_nm <= points[points.size - 1].wavelength_nm + reach_nm
+    and could_be_index(continued_index(points, wavelength_nm))
 }
 
 spec fn error_makes_sense(error: ThicknessError) -> Bool {
@@ -111,7 +133,8 @@ spec fn is_in_use(design: Design, material: Int) -> Bool {
 
 pub spec fn has_index(design: Design, at: Int, wavelength_nm: F64) -> Bool {
   opaque
-  design.materials.get(at) is some(material) and is_known_at(material.index, wavelength_nm)
+  design.materials.get(at) is some(material)
+    and is_known_at(material.index, wavelength_nm, material.reach_nm)
 }
 
 pub spec fn has_indexes_at(design: Design, wavelength_nm: F64) -> Bool {
