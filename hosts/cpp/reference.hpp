@@ -13,15 +13,20 @@ namespace reference {
 using Real = long double;
 using Complex = std::complex<Real>;
 
-// Returns NaN, which is near nothing, outside the measured points.
-inline Real index_at(const coating_Dispersion& dispersion, Real wavelength) {
-  if (dispersion.kind == coating_Dispersion_constant) return dispersion.constant;
+// Returns NaN, which is near nothing, beyond the material's reach.
+inline Real index_at(const coating_Material& material, Real wavelength) {
+  if (material.index.kind == coating_Dispersion_constant) return material.index.constant;
 
-  const auto points = coating::items(dispersion.measured);
+  const auto points = coating::items(material.index.measured);
+  if (points.front().wavelength_nm - wavelength > material.reach_nm) return NAN;
+  if (wavelength - points.back().wavelength_nm > material.reach_nm) return NAN;
+  if (points.size() == 1) return points[0].index;
+
+  // The first and last segments carry on past their outer points.
   for (size_t at = 1; at < points.size(); at++) {
     const Real past = wavelength - points[at - 1].wavelength_nm;
     const Real left = points[at].wavelength_nm - wavelength;
-    if (past < 0 || left < 0) continue;
+    if ((past < 0 && at > 1) || (left < 0 && at + 1 < points.size())) continue;
     return (left * points[at - 1].index + past * points[at].index) / (past + left);
   }
 
@@ -38,7 +43,7 @@ inline double reflectance(const coating_Design& design, coating_Ray ray) {
 
   const Real pi = std::numbers::pi_v<Real>;
   const auto materials = coating::items(design.materials);
-  auto index = [&](int64_t at) { return index_at(materials[at].index, ray.wavelength_nm); };
+  auto index = [&](int64_t at) { return index_at(materials[at], ray.wavelength_nm); };
   const Real snell = index(design.incident_medium) * std::sin(ray.angle_deg * pi / 180);
   auto cosine = [&](Real n) { return std::sqrt(Complex(1 - snell * snell / (n * n))); };
 

@@ -82,6 +82,23 @@ struct Job {
     substrate = random.below(materials.size());
   }
 
+  // Gives each material one to four points in the middle of the band, and a reach that covers the
+  // rest of it. They slope gently enough that every continued index is one a material could have.
+  void measure_narrowly() {
+    for (auto& material : materials) {
+      auto& points = measurements.emplace_back(1 + random.below(4));
+      coating_IndexPoint next = {random.between(600, 900), random.between(1.3, 2.6)};
+      for (auto& point : points) {
+        point = next;
+        const double step = random.between(10, 150);
+        next = {point.wavelength_nm + step, point.index + step * random.between(-1e-3, 1e-3)};
+      }
+
+      material.index = {.kind = coating_Dispersion_measured, .measured = lend(points)};
+      material.reach_nm = 1000;
+    }
+  }
+
   coating_Design design() const { return design(layers); }
 
   coating_Design design(const std::vector<coating_Layer>& stack) const {
@@ -360,6 +377,17 @@ void estimates_match_the_reference() {
   CHECK(statuses.size() == 3);
 }
 
+void continued_indexes_match_the_reference_in_every_call() {
+  for (unsigned seed = 0; seed < 200; seed++) {
+    Job job(seed, seed % 9, 4, 2);
+    job.measure_narrowly();
+    const Band bright = Band::draw(job.random, 2, 1);
+    check_spectrum(job);
+    check_report(job, job.band, bright, job.band);
+    check_estimate(job, bright, {1 + seed % 5, seed, coating_Spread(seed % 2)});
+  }
+}
+
 // This would take minutes if each variation multiplied the whole stack again.
 void check_thousand_layers(const Job& job) {
   const coating_Requirement requirements[] = {{job.light(), 0.5, 1}};
@@ -436,6 +464,19 @@ void a_refusal_is_an_exception_that_says_why() {
     CHECK(refused.problem.kind == coating_Problem_missing_index);
     CHECK(refused.problem.missing_index.material == 1);
     CHECK(std::string(refused.what()) == "materials[1] has no index at 1064 nm");
+  }
+}
+
+void a_bad_reach_is_refused_though_its_material_is_constant_and_unused() {
+  Job job(0, 0, 1, 1);
+  job.materials[4].reach_nm = NAN;
+
+  try {
+    coating::spectrum(job.design(), job.light());
+    CHECK(false);
+  } catch (const coating::Refused& refused) {
+    CHECK(refused.problem.kind == coating_Problem_bad_reach && refused.problem.bad_reach == 4);
+    CHECK(std::string(refused.what()) == "materials[4] needs a finite reach that isn't negative");
   }
 }
 
@@ -530,11 +571,13 @@ int main() {
   reports_match_the_reference();
   reports_on_measured_materials_in_several_bands_match_the_reference();
   estimates_match_the_reference();
+  continued_indexes_match_the_reference_in_every_call();
   a_thousand_faint_layers_are_assessed();
   a_thousand_strong_layers_are_assessed();
   threads_can_share_a_design();
   a_result_outlives_its_thread_and_a_later_call_that_stops();
   a_refusal_is_an_exception_that_says_why();
+  a_bad_reach_is_refused_though_its_material_is_constant_and_unused();
   one_bad_requirement_refuses_the_whole_report();
   measurements_without_their_kind_are_refused();
   an_unknown_kind_of_index_does_not_abort();
