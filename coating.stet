@@ -5,7 +5,7 @@
 must not panic
 
 import ./src/batch { Batch, Plan }
-import ./src/design { Design }
+import ./src/design { Design, Material }
 import ./src/estimate {
   Estimate, are_true_savings, count_failed, count_good, deserved_yield_status, has_most_saved_first,
   is_worst_tried, no_trial_fails, try_batches,
@@ -17,9 +17,9 @@ import ./src/problem { Problem }
 import ./src/report { Report }
 import ./src/requirement { Requirement }
 import ./src/sense {
-  can_combine_errors, can_shine_on, design_makes_sense, has_indexes_at, is_fault_at,
+  can_combine_errors, can_shine_on, design_makes_sense, has_index, has_indexes_at, is_fault_at,
   is_fault_of_batch, is_fault_of_combining, is_fault_of_design, is_fault_of_job, is_fault_of_light,
-  is_fault_of_sample, job_makes_sense,
+  is_fault_of_sample, is_given_at, job_makes_sense,
 }
 import ./src/sensitivity { is_ranked, is_ranked_overall }
 import ./src/variation { Baseline, Variation, change_gives_variation }
@@ -260,6 +260,51 @@ pub proof fn batch_is_as_graphed(design: Design, batch: Batch, graphed: Design, 
 
   prove identical(films_of(design, :batch(batch), ray), films_of(graphed, :as_designed, ray))
   prove seam_of(design, :batch(batch)) == 0 and seam_of(graphed, :as_designed) == 0
+}
+
+// **A reach only adds.** Whatever a material's reach, a wavelength from its first measured point to
+// its last has the same indexes available, and the same sample in every variation.
+pub proof fn reach_changes_no_measured_sample(
+  design: Design,
+  other: Design,
+  variation: Variation,
+  ray: Ray,
+) {
+  require design_makes_sense(design), design_makes_sense(other)
+  require identical(other, Design { ..design, materials: other.materials })
+  require other.materials.size == design.materials.size
+  require every at, material in design.materials {
+    reach_nm = other.materials[at].reach_nm
+    identical(other.materials[at], Material { ..material, reach_nm })
+      and (identical(reach_nm, material.reach_nm) or is_given_at(material.index, ray.wavelength_nm))
+  }
+
+  claim every at in 0..design.materials.size {
+    has_index(design, at, ray.wavelength_nm) == has_index(other, at, ray.wavelength_nm)
+  }
+
+  claim identical(split_of(design, variation, ray), split_of(other, variation, ray))
+
+  prove every at in 0..design.materials.size {
+    identical(
+      design.materials[at].index.index_at(ray.wavelength_nm, design.materials[at].reach_nm),
+      other.materials[at].index.index_at(ray.wavelength_nm, other.materials[at].reach_nm),
+    )
+  }
+
+  prove every at in 0..design.layers.size {
+    identical(thickness_of(design, variation, at), thickness_of(other, variation, at))
+  }
+
+  prove every at in 0..design.layers.size {
+    identical(
+      thickness_of(design, variation.baseline(), at),
+      thickness_of(other, variation.baseline(), at),
+    )
+  }
+
+  prove identical(films_of(design, variation, ray), films_of(other, variation, ray))
+  prove seam_of(design, variation) == seam_of(other, variation)
 }
 
 // Says what's wrong in words, for a person to read.
