@@ -86,6 +86,26 @@ combination, and thicknesses inside a range, use the estimate.
 Neither says anything of the wavelengths and angles between samples. A limit applies to every
 sample, and never to a band's average. The back of the lens isn't counted.
 
+## Use a material past its measurements
+
+A wavelength outside a material's measured points is refused, unless you give that material a reach.
+This crown glass was measured from 400 to 700 nm, and may be used from 390 to 710, ends included:
+
+```cpp
+const std::vector<coating_IndexPoint> points = {{400, 1.531}, {550, 1.519}, {700, 1.513}};
+const coating_Material crown = {
+    .index = {.kind = coating_Dispersion_measured, .measured = lend(points)}, .reach_nm = 10};
+```
+
+**An index out there is continued, not measured.** It follows the straight line through the first two
+points or the last two, and a material with one point keeps that point's index. Real indexes curve,
+so the further out you go, the less it's worth. Results don't mark which indexes were continued.
+
+Each material has its own reach, whether it's in a layer, the substrate or the incident medium, and
+a constant index ignores it. A reach has no upper limit, but one that's negative, infinite or not a
+number is refused as `bad_reach`. A wavelength beyond the reach is refused as `missing_index`. So is
+one within it, if the line there gives an index under 0.1 or over 100.
+
 ## Estimate the yield
 
 ```cpp
@@ -155,13 +175,21 @@ And of an estimate:
 - Both calls refuse input that makes no sense, for a true reason. They accept all other input,
   unless an estimate overflows at some sample.
 
+And of a reach, with the claims in [dispersion.stet](src/dispersion.stet):
+- From a material's first measured point to its last, its reach changes no reflectance or
+  transmittance, in any variation or batch, and its index is never missing.
+- Beyond those points, a material has an index exactly where the wavelength is within its reach and
+  the continued index is from 0.1 to 100. That index comes from the two points at the nearer end, or
+  from the only one. With a reach of 0, nothing is continued.
+- A spectrum, a report and an estimate all use the same index for a material at a wavelength.
+
 It's also proved that no input makes the library's code panic. An enum value that isn't in the
 header still stops the call, and coating.hpp throws `std::runtime_error`. A lack of memory throws
 that or `std::bad_alloc`, and the call frees what it held. Those two are only tested.
 
 **Where the proofs stop.** They take "reflectance" to mean what [model.stet](src/model.stet) works
 out, in floating point. It shares the optical formulas with the library, and the formula for an
-index between two measurements. So no proof says that those are right, or how much they round.
+index between or beyond measurements. So no proof says that those are right, or how much they round.
 It shares the draw of a setting too, of which only the range is proved. The proofs assume that Stet's
 random library works as documented, and that a bell draw lands in its range in the end.
 
@@ -169,15 +197,15 @@ random library works as documented, and that a bell draw lands in its range in t
 (`coating_tolerance`), at every sample of every variation. Both are worked out as fractions of their
 own sum, so this only catches a result that isn't a number. It says nothing of their accuracy.
 
-**Only tested:** the optical formulas, the formula between two measurements, that jobs of a real size
+**Only tested:** the optical formulas, the line through two measurements, that jobs of a real size
 get an answer, how ties are settled, the wording of a refusal, and coating.hpp. So are the settings'
 spread and independence, the cautious yield, and that an estimate's memory doesn't grow.
 
 The tests use textbook cases, and compare spectra, whole reports and whole estimates with a
-[brute-force model](hosts/cpp/reference.hpp) that uses another method, on constant and measured
-indexes, and on requirements that each have their own light. They agree within 1e-11, except where an
-input's last bit matters more. Right at the substrate's critical angle, that can be worth over 1e-7.
-`test/hosts.sh` runs the C++ tests.
+[brute-force model](hosts/cpp/reference.hpp) that uses another method, on constant, measured and
+continued indexes, and on requirements that each have their own light. They agree within 1e-11, except
+where an input's last bit matters more. Right at the substrate's critical angle, that can be worth
+over 1e-7. `test/hosts.sh` runs the C++ tests.
 
 **Very sharp resonances are a known limit.** There, rounding can change the whole answer, and with it
 a verdict or whether a batch is good. A 140-layer filter, about 1e-13 nm wide, gets 18.5% at its
