@@ -106,6 +106,9 @@ a constant index ignores it. A reach has no upper limit, but one that's negative
 number is refused as `bad_reach`. A wavelength beyond the reach is refused as `missing_index`. So is
 one within it, if the line there gives an index under 0.1 or over 100.
 
+**With fractions, rounding can leave out a reach's very end.** From 632.8 nm, a reach of 0.3 just
+misses 633.1, which is refused. Give a little more reach than you need.
+
 ## Estimate the yield
 
 ```cpp
@@ -143,8 +146,8 @@ batches of 21 layers at 100 samples take about 6 s. Memory doesn't grow with the
 ## How far to trust it
 
 **Proved,** by the claims in [coating.stet](coating.stet), of a spectrum and a report:
-- A spectrum has one point for each wavelength and angle, in order, with the same reflectance that a
-  report uses for the design with no errors, and the transmittance from the same calculation.
+- A spectrum has one point for each wavelength and angle, in order. Its reflectance is the one that a
+  report uses for the design with no errors, and its transmittance is from the same calculation.
 - Every layer and every deposited material is tested both too thin and too thick, at every sample.
   A layer's error moves that layer alone, and a shared one moves all of its material's layers, each
   by `nm` plus `fraction` of its thickness. The reflectance is that of a stack of those thicknesses,
@@ -165,22 +168,23 @@ batches of 21 layers at 100 samples take about 6 s. Memory doesn't grow with the
 And of an estimate:
 - A batch's thickness is the designed one, plus each of the layer's two errors times its setting.
   It's never negative.
-- The good batches are exactly those that meet every requirement. A batch's reflectances are, to the
-  last bit, those in a spectrum of the thicknesses that `batch_thicknesses` gives.
+- A batch is counted good exactly when every sample is at least 1e-9 inside its limits. Its
+  reflectances are, to the last bit, those in a spectrum of its `batch_thicknesses`.
 - Each error is listed once, with its good reruns less the good batches, and the most saved is first.
 - Every requirement gets exactly one verdict, with the number of batches that fail it. No sample of
   the report's variations, of any batch or of any rerun has less margin than its worst.
-- Nothing says there's enough margin if any of those is outside the limits. Each status is the one in
-  the table above, and the estimate has enough margin exactly when every verdict has.
-- Both calls refuse input that makes no sense, for a true reason. They accept all other input,
-  unless an estimate overflows at some sample.
+- Nothing says there's enough margin if one of those samples is outside the limits. Each status is
+  the one in the table above, and the estimate has enough margin exactly when every verdict has.
+- `estimate_yield` and `batch_thicknesses` refuse input that makes no sense, and name a fault that it
+  really has. They accept all other input, unless an estimate overflows at some sample.
 
 And of a reach, with the claims in [dispersion.stet](src/dispersion.stet):
 - From a material's first measured point to its last, its reach changes no reflectance or
   transmittance, in any variation or batch, and its index is never missing.
 - Beyond those points, a material has an index exactly where the wavelength is within its reach and
   the continued index is from 0.1 to 100. That index comes from the two points at the nearer end, or
-  from the only one. With a reach of 0, nothing is continued.
+  from the only one. With a reach of 0, nothing is continued. The reach's ends are rounded here, so
+  it isn't proved that the end you had in mind is included, and with fractions it may not be.
 - A spectrum, a report and an estimate all use the same index for a material at a wavelength.
 
 It's also proved that no input makes the library's code panic. An enum value that isn't in the
@@ -188,10 +192,11 @@ header still stops the call, and coating.hpp throws `std::runtime_error`. A lack
 that or `std::bad_alloc`, and the call frees what it held. Those two are only tested.
 
 **Where the proofs stop.** They take "reflectance" to mean what [model.stet](src/model.stet) works
-out, in floating point. It shares the optical formulas with the library, and the formula for an
-index between or beyond measurements. So no proof says that those are right, or how much they round.
-It shares the draw of a setting too, of which only the range is proved. The proofs assume that Stet's
-random library works as documented, and that a bell draw lands in its range in the end.
+out, in floating point. That model uses the library's own formulas for the optics, and for an index
+between or beyond measurements. So no proof says that those formulas are right, or how much they
+round. A batch's settings are only proved to be from -1 to 1, so nothing proves that the yield is a
+fair estimate. The proofs assume that Stet's random library works as documented, and that a bell
+draw lands in its range in the end.
 
 **Checked on every call:** reflectance and transmittance add up to 1 within **1e-9**
 (`coating_tolerance`), at every sample of every variation. Both are worked out as fractions of their
