@@ -42,3 +42,49 @@ All of it was from C++, against a release build.
 4. **A report misses a failure inside an error's range.** A layer of 195 ± 10 nm and index 1.38, on
    1.5, has enough margin for "at most 3.99%" at 552 nm, yet 40% of its batches fail. The estimate
    catches it, and the owner has accepted that too. A caller that quotes by the report is exposed.
+
+## 2027-01-08, of 9d85a28
+**No bug found,** in a second review that looked where the one above didn't. Its four gaps still
+stand, and five more are below.
+
+### What I tried
+All of it was from C++, against a release build.
+- 180,000 drawn stacks lit from a dense medium, against an 80-bit model of my own. About a third had
+  light tunneling through a layer, and another third total reflection. None was refused. Reflectances
+  agreed within 1e-11, even with indexes of 0.1 to 100, or within 1e-8 with layers up to 1 cm thick.
+  Transmittances down to 1e-250 had seven digits right. Also 7,200 double gaps at round angles.
+- Changes that should change nothing: lighting a stack from behind, splitting its layers, adding
+  layers of no thickness, scaling every length, and splitting and shuffling an estimate's requirement.
+- Graphing the worst sample of 3,500 estimates. For a rerun, setting that error to 0 and asking for
+  the batch's thicknesses gives the same reflectance, within 2e-15.
+- The cautious yield, over 4,000 seeds of 1 to 1,000 batches. It matched Wilson's formula, and was
+  above the true yield for at most 2.5% of seeds. Batch 0 had no bias over 40 million seeds, and no
+  setting repeated among 4 million from different seeds and batches.
+- 300,000 jobs with odd numbers in any field, such as NaN, -0, subnormals and huge positions. Also
+  material files that are empty, reversed, repeated or in micrometers.
+- A batch's time against a report's, on 36 jobs of 0 to 2,000 layers. It took 0.4 to 1.2 times as long.
+- Other hosts: a plugin that's loaded and unloaded, a fiber, a forked child, calls before and after
+  `main`, read-only input, a result passed back as input, `-ffast-math` with LTO, and valgrind.
+
+### For the owner to decide
+Each follows the documented rules. The light comes from air at 0 degrees, unless a case says otherwise.
+1. **The top error depends on how the same limit is written.** On 1.52, take 110 ± 5 nm of 1.38 and
+   then 150 ± 2 nm of 2.1, with "at most 1.5%" at 532 and 633 nm. As one requirement, the second layer
+   is first, with 23% of the margin, and the first layer has 8%. As one requirement for each
+   wavelength, the first layer is first, with 50%, since it takes 532 nm from 0.61% to 1.06%. A share
+   only counts the change in a requirement's worst margin, so a shop could tighten the wrong layer.
+   Splitting a requirement changed the top error in 9% of 4,000 drawn jobs, but never the yield or
+   whether there was enough margin. Should shares be measured at each sample, or README.md warn of it?
+2. **A requirement that barely fails takes over the ranking.** Give that design "at most 0.8%" at
+   532 nm, and "at most 1.25%" at 633 nm, where it reflects 1.253%. Both layers get an infinite share
+   of the second, and the second layer is first. The ranking doesn't show that the first layer alone
+   breaks the 532 nm limit, though that verdict does.
+3. **An estimate can have enough margin though errors within their ranges fail.** On 1.5, take four
+   layers of 25 ± 2 nm and index 1.38, with "at most 1.435%" at 552 nm. With 2,000 bell batches, all
+   200 seeds that I tried had enough margin, and with even ones none did. With every layer at 27 nm it
+   reflects 1.453%. So "quote it" rests on choosing the right spread, and isn't a worst case.
+4. **A band with too few samples can pass.** On 1.5, a layer of 200 ± 1 nm and index 1.38 has enough
+   margin and a yield of 100% for "at most 3.6%" at 450 and 650 nm. At 552 nm it reflects 4%.
+5. **A limit within 1e-9 of total reflection can't be met by a batch.** Light from 1.52 at 45 degrees,
+   through 100 ± 3 nm of 1.38 toward air, is all reflected in every batch. "At least 100%" gets too
+   little margin and a yield of 0, while "at least 99.9999%" gets a yield of 100%.
