@@ -646,3 +646,42 @@ test "an index that's continued below zero gets no verdict, and spoils no other 
   expect assess(design, [far]) fails of_report and of_report == refusal
   expect estimate_yield(design, [far], even(1)) fails of_estimate and of_estimate == refusal
 }
+
+test "a reach includes its very end, however that rounds" {
+  (point_nm, reach_nm, nm) =
+    each((513.7, 10.0, 503.7), (515.2, 10.0, 505.2), (400.1, 0.2, 399.9), (632.8, 0.3, 633.1))
+  expect bare(measured([(point_nm, 1.5)], reach_nm)).reflects(nm, 4.0)
+}
+
+test "a wavelength just past a reach is refused, and a reach of 0 continues nothing" {
+  (point_nm, reach_nm, nm) = each(
+    (513.7, 10.0, 503.699999),
+    (632.8, 0.3, 633.100001),
+    (632.8, 0.0, 632.8000000001),
+    (632.8, -0.0, 632.7999999999),
+  )
+
+  design = bare(measured([(point_nm, 1.5)], reach_nm))
+  expect spectrum(design, head_on([nm])) fails problem and problem == no_index(glass, nm)
+}
+
+// Its reach ends at 505.2 nm, but 515.2 less 10 rounds to a little more than that.
+fn green_to_red() -> Material { measured([(515.2, 2.14), (632.8, 2.10)], reach_nm: 10.0) }
+
+test "a substrate and an incident medium both reach to the very end" {
+  (incident_medium, substrate) = each((air, glass), (glass, air))
+  expect Design { ..bare(green_to_red()), incident_medium, substrate }.reflects(505.2, 13.2312)
+}
+
+test "a layer at the very end of its reach gets a spectrum, a report and an estimate" {
+  var design = single_layer(100.0, 1.0)
+  design.materials[fluoride] = green_to_red()
+  expect design.reflects(505.2, 9.5682)
+
+  requirement = Requirement { light: head_on([505.2]), max_reflectance: 0.15 }
+  report = assess(design, [requirement])
+  worst = report.verdicts[0].worst
+  expect report.has_enough_margin
+  expect worst.variation == :thinner(:layer(0)) and worst.reflectance.is_near(0.101175, 5e-7)
+  expect estimate_yield(design, [requirement], even(100)).yield == 1.0
+}
