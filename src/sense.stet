@@ -12,7 +12,14 @@ import ./requirement { Requirement }
 
 spec fn is_over_zero(x: F64) -> Bool { 0.0 < x < F64.infinity() }
 spec fn is_zero_or_over(x: F64) -> Bool { 0.0 <= x < F64.infinity() }
-spec fn could_be_index(x: F64) -> Bool { 0.1 <= x <= 100.0 }
+pub spec fn could_be_index(x: F64) -> Bool { 0.1 <= x <= 100.0 }
+
+// A number as a shop types it, up to 100,000 and with up to nine decimal places. It's counted in
+// billionths, so that a claim's arithmetic on it is exact.
+pub type Billionths = Int where 0 <= it <= 100_000 * 1_000_000_000
+
+// The float that the library is given for such a number, which is the nearest one.
+pub spec fn typed(number: Billionths) -> F64 { F64(number) / 1e9 }
 
 pub spec fn index_makes_sense(index: Dispersion) -> Bool {
   opaque
