@@ -27,13 +27,13 @@
    no answer.
 10. **One index.** A spectrum, a report and an estimate all use the same index for a material at a
     wavelength.
+11. **Right at a limit is within it.** For lengths up to 100,000 nm, a wavelength at the very end of
+    a reach is never refused because of rounding.
 
 ## Other rules
 - One problem refuses the whole call. There are no partial reports or estimates.
 - An index under 0.1 or over 100 is refused, whether it's given or continued.
 - A wavelength beyond the reach of a material that's in use is refused.
-- A reach's ends are the first wavelength less the reach and the last plus it, in floating point. So
-  with fractions an end can be off by its last bit: 400.1 nm with a reach of 0.2 just misses 399.9.
 - A reach that's negative, infinite or not a number is refused in every call, even if its material is
   constant or isn't in use.
 - An error that's larger than its layer's thickness is refused, whether it's the layer's or shared.

@@ -106,8 +106,8 @@ a constant index ignores it. A reach has no upper limit, but one that's negative
 number is refused as `bad_reach`. A wavelength beyond the reach is refused as `missing_index`. So is
 one within it, if the line there gives an index under 0.1 or over 100.
 
-**With fractions, rounding can leave out a reach's very end.** From 632.8 nm, a reach of 0.3 just
-misses 633.1, which is refused. Give a little more reach than you need.
+To allow for rounding, a wavelength up to **1e-9 nm** past a reach's end is within the reach. So from
+632.8 nm, a reach of 0.3 includes 633.1, but not 633.100001. A reach of 0 continues nothing.
 
 ## Estimate the yield
 

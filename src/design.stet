@@ -6,6 +6,9 @@ import ./sense {
   can_combine_errors, design_makes_sense, has_index, is_fault_of_combining, is_fault_of_design,
 }
 
+// A length may be this far past its limit, since decimals that add up exactly may not as floats.
+pub const rounding_nm = 1e-9
+
 // A layer may be too thin or too thick by `nm`, plus `fraction` of its designed thickness.
 pub data ThicknessError { nm: F64 = 0.0, fraction: F64 = 0.0 }
 

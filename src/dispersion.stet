@@ -1,5 +1,6 @@
 // How a transparent material's refractive index depends on the wavelength.
 
+import ./design { rounding_nm }
 import ./sense {
   Billionths, continued_index, could_be_index, index_makes_sense, is_given_at, is_known_at, typed,
 }
@@ -93,6 +94,14 @@ pub proof fn reach_ends_as_typed(
 
   // Nor does it go more than 1e-9 nm further.
   claim if not first - reach - 1 <= wavelength <= last + reach + 1 { index is none }
+
+  prove if wavelength < first - reach - 1 {
+    typed(wavelength) < typed(first) - typed(reach) - 1e-9 and typed(wavelength) < typed(first)
+  }
+
+  prove if wavelength > last + reach + 1 {
+    typed(wavelength) > typed(last) + typed(reach) + 1e-9 and typed(wavelength) > typed(last)
+  }
 }
 
 fn interpolate(points: [IndexPoint], wavelength_nm: F64) -> F64? {
@@ -104,11 +113,13 @@ fn interpolate(points: [IndexPoint], wavelength_nm: F64) -> F64? {
 }
 
 fn extrapolate(points: [IndexPoint], wavelength_nm: F64, reach_nm: F64) -> F64? {
+  if reach_nm == 0.0 { return none }
+
   first = try points.first()
   last = try points.last()
-  if not first.wavelength_nm - reach_nm <= wavelength_nm <= last.wavelength_nm + reach_nm {
-    return none
-  }
+  shortest_nm = first.wavelength_nm - reach_nm - rounding_nm
+  longest_nm = last.wavelength_nm + reach_nm + rounding_nm
+  if not shortest_nm <= wavelength_nm <= longest_nm { return none }
 
   index = if points.size == 1 {
     first.index

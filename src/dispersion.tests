@@ -32,7 +32,10 @@ test "each end continues the line through its own two points, as far as the reac
   expect zigzag.index_at(300.0, reach_nm: 100.0) == 1.5
   expect zigzag.index_at(900.0, reach_nm: 100.0) == 1.875
 
-  too_far = each(300.0.nextafter(0.0), 900.0.nextafter(1e3), F64.nan())
+  (shortest, longest) = (300.0 - 1e-9, 900.0 + 1e-9)
+  expect zigzag.index_at(each(shortest, longest), reach_nm: 100.0) is not none
+
+  too_far = each(shortest.nextafter(0.0), longest.nextafter(1e3), F64.nan())
   expect zigzag.index_at(too_far, reach_nm: 100.0) is none
 }
 

@@ -58,8 +58,9 @@ pub spec fn is_known_at(index: Dispersion, wavelength_nm: F64, reach_nm: F64) ->
 
   index is :measured(points)
     and points.size > 0
-    and wavelength_nm >= points[0].wavelength_nm - reach_nm
-    and wavelength_nm <= points[points.size - 1].wavelength_nm + reach_nm
+    and reach_nm != 0.0
+    and wavelength_nm >= points[0].wavelength_nm - reach_nm - 1e-9
+    and wavelength_nm <= points[points.size - 1].wavelength_nm + reach_nm + 1e-9
     and could_be_index(continued_index(points, wavelength_nm))
 }
 

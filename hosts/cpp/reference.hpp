@@ -18,8 +18,9 @@ inline Real index_at(const coating_Material& material, Real wavelength) {
   if (material.index.kind == coating_Dispersion_constant) return material.index.constant;
 
   const auto points = coating::items(material.index.measured);
-  if (points.front().wavelength_nm - wavelength > material.reach_nm) return NAN;
-  if (wavelength - points.back().wavelength_nm > material.reach_nm) return NAN;
+  const Real reach = material.reach_nm > 0 ? material.reach_nm + 1e-9L : 0;
+  if (points.front().wavelength_nm - wavelength > reach) return NAN;
+  if (wavelength - points.back().wavelength_nm > reach) return NAN;
   if (points.size() == 1) return points[0].index;
 
   // The first and last segments carry on past their outer points.

@@ -388,6 +388,24 @@ void continued_indexes_match_the_reference_in_every_call() {
   }
 }
 
+void the_very_ends_of_a_reach_match_the_reference_in_every_call() {
+  for (unsigned seed = 0; seed < 200; seed++) {
+    Job job(seed, seed % 9, 2, 2);
+
+    // These are in tenths of a nanometer, so that the ends are exact.
+    const size_t first = 4000 + job.random.below(3000), last = first + 1000;
+    const size_t reach = 1 + job.random.below(200);
+    const std::vector<coating_IndexPoint> points = {{first / 10.0, 2.14}, {last / 10.0, 2.1}};
+    job.materials[seed % 5].index = {.kind = coating_Dispersion_measured, .measured = lend(points)};
+    job.materials[seed % 5].reach_nm = reach / 10.0;
+    job.band.wavelengths = {(first - reach) / 10.0, (last + reach) / 10.0};
+
+    check_spectrum(job);
+    check_report(job, job.band, job.band, job.band);
+    check_estimate(job, job.band, {1 + seed % 5, seed, coating_Spread(seed % 2)});
+  }
+}
+
 // This would take minutes if each variation multiplied the whole stack again.
 void check_thousand_layers(const Job& job) {
   const coating_Requirement requirements[] = {{job.light(), 0.5, 1}};
@@ -572,6 +590,7 @@ int main() {
   reports_on_measured_materials_in_several_bands_match_the_reference();
   estimates_match_the_reference();
   continued_indexes_match_the_reference_in_every_call();
+  the_very_ends_of_a_reach_match_the_reference_in_every_call();
   a_thousand_faint_layers_are_assessed();
   a_thousand_strong_layers_are_assessed();
   threads_can_share_a_design();
