@@ -685,3 +685,54 @@ test "a layer at the very end of its reach gets a spectrum, a report and an esti
   expect worst.variation == :thinner(:layer(0)) and worst.reflectance.is_near(0.101175, 5e-7)
   expect estimate_yield(design, [requirement], even(100)).yield == 1.0
 }
+
+fn dim_green() -> Requirement {
+  Requirement { light: head_on([550.0]), max_reflectance: 0.05 }
+}
+
+test "two errors that just fit their layer get an estimate" {
+  design = single_layer(3.3, 1.1, ThicknessError { nm: 2.2 })
+  expect design.reflects(550.0, 3.9932)
+
+  plan = Plan { ..even(1000), spread: each(Spread.all) }
+  found = estimate_yield(design, [dim_green()], plan)
+  expect found.yield == 1.0 and found.has_enough_margin
+  for number in 0..plan.batches {
+    expect batch_thicknesses(design, plan.batch(number))[0] >= 0.0
+  }
+}
+
+// A layer of 3 nm, whose only error is either its own or the shared one.
+fn thin_layer_with(error: ThicknessError) -> Design {
+  each(on_glass([Layer { ..layer(fluoride, 3.0), error }]), single_layer(3.0, 0.0, error))
+}
+
+test "every call accepts one error that just fits its layer" {
+  design = thin_layer_with(ThicknessError { nm: 0.6, fraction: 0.8 })
+  source: Source = if design.layers[0].error.nm > 0.0 { :layer(0) } else { :material(fluoride) }
+
+  report = assess(design, [dim_green()])
+  worst = report.verdicts[0].worst
+  expect report.has_enough_margin
+  expect worst.variation == :thinner(source) and worst.reflectance.is_near(0.04, 1e-15)
+  expect worst.variation.thicknesses_nm(design) == [0.0]
+
+  expect spectrum(design, dim_green().light) succeeds
+  expect estimate_yield(design, [dim_green()], even(1000)).yield == 1.0
+  expect batch_thicknesses(design, even(1).batch(0)) succeeds
+}
+
+test "two errors that are slightly too large together get a report, but no batches" {
+  design = single_layer(3.3, 1.1, ThicknessError { nm: 2.200001 })
+  expect assess(design, [dim_green()]).has_enough_margin
+  expect estimate_yield(design, [dim_green()], even(1)) fails :combined_errors_exceed_thickness(0)
+  expect batch_thicknesses(design, even(1).batch(0)) fails :combined_errors_exceed_thickness(0)
+}
+
+test "every call refuses one error that's slightly too large" {
+  design = thin_layer_with(ThicknessError { nm: 0.600001, fraction: 0.8 })
+  expect spectrum(design, dim_green().light) fails :error_exceeds_thickness(0)
+  expect assess(design, [dim_green()]) fails :error_exceeds_thickness(0)
+  expect estimate_yield(design, [dim_green()], even(1)) fails :error_exceeds_thickness(0)
+  expect batch_thicknesses(design, even(1).batch(0)) fails :error_exceeds_thickness(0)
+}
