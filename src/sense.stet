@@ -21,6 +21,18 @@ pub type Billionths = Int where 0 <= it <= 100_000 * 1_000_000_000
 // The float that the library is given for such a number, which is the nearest one.
 pub spec fn typed(number: Billionths) -> F64 { F64(number) / 1e9 }
 
+// An error as a shop types it, with a fraction of up to 1.
+pub data TypedError { nm: Billionths, fraction: Billionths } where fraction <= 1_000_000_000
+
+pub spec fn TypedError.is_given_as(self, error: ThicknessError) -> Bool {
+  error.nm == typed(@nm) and error.fraction == typed(@fraction)
+}
+
+// Its exact size in a layer of this thickness, in billionths of a billionth of a nanometer.
+pub spec fn TypedError.size_at(self, thickness: Billionths) -> Int {
+  @nm * 1_000_000_000 + @fraction * thickness
+}
+
 pub spec fn index_makes_sense(index: Dispersion) -> Bool {
   opaque
   match index {
@@ -68,7 +80,7 @@ spec fn error_makes_sense(error: ThicknessError) -> Bool {
   is_zero_or_over(error.nm) and is_zero_or_over(error.fraction)
 }
 
-spec fn errors_fit(design: Design, layer: Layer) -> Bool {
+pub spec fn errors_fit(design: Design, layer: Layer) -> Bool {
   material = design.materials.get(layer.material) else return true
   (own, shared, nm) = (layer.error, material.shared_error, layer.thickness_nm)
   own.nm + own.fraction * nm <= nm and shared.nm + shared.fraction * nm <= nm
@@ -117,7 +129,7 @@ pub spec fn is_fault_of_design(problem: Problem, design: Design) -> Bool {
   }
 }
 
-spec fn errors_fit_together(design: Design, layer: Layer) -> Bool {
+pub spec fn errors_fit_together(design: Design, layer: Layer) -> Bool {
   material = design.materials.get(layer.material) else return true
   (own, shared, nm) = (layer.error, material.shared_error, layer.thickness_nm)
   nm + (-(own.nm + own.fraction * nm) - (shared.nm + shared.fraction * nm)) >= 0.0
