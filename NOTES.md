@@ -28,7 +28,8 @@
 10. **One index.** A spectrum, a report and an estimate all use the same index for a material at a
     wavelength.
 11. **Right at a limit is within it.** For lengths up to 100,000 nm, a wavelength at the very end of
-    a reach is never refused because of rounding.
+    a reach, and errors that exactly fit their layer, are never refused because of rounding.
+12. **No negative thickness.** No tested variation, batch or rerun has a thickness below 0.
 
 ## Other rules
 - One problem refuses the whole call. There are no partial reports or estimates.
@@ -36,7 +37,6 @@
 - A wavelength beyond the reach of a material that's in use is refused.
 - A reach that's negative, infinite or not a number is refused in every call, even if its material is
   constant or isn't in use.
-- An error that's larger than its layer's thickness is refused, whether it's the layer's or shared.
 - A sample at the very center of a resonance that floating point can't resolve may be refused. One
   such sample, in any batch or rerun, refuses the whole estimate.
 - An estimate of a job that the report refuses gives the report's reason, whatever else is wrong.

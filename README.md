@@ -86,6 +86,9 @@ combination, and thicknesses inside a range, use the estimate.
 Neither says anything of the wavelengths and angles between samples. A limit applies to every
 sample, and never to a band's average. The back of the lens isn't counted.
 
+To allow for rounding, an error may exceed its layer's thickness by up to **1e-9 nm**, and a thickness
+that would then be below 0 is 0. Every call refuses a larger error, the layer's own or a shared one.
+
 ## Use a material past its measurements
 
 A wavelength outside a material's measured points is refused, unless you give that material a reach.
@@ -139,9 +142,11 @@ To graph a batch, give `spectrum` the design with that batch's thicknesses **and
 it refuses a layer that has become thinner than its error. If a worst sample is from a batch, its
 `variation.batch` can go straight to `batch_thicknesses`.
 
-Both calls refuse a layer whose own and shared errors together exceed its thickness, which a report
-accepts. A batch with its reruns usually takes about two thirds as long as a report, so 10,000
-batches of 21 layers at 100 samples take about 6 s. Memory doesn't grow with the number of batches.
+Both calls refuse a layer whose own and shared errors together exceed its thickness by more than
+1e-9 nm, though a report accepts it.
+
+A batch with its reruns usually takes about two thirds as long as a report, so 10,000 batches of 21
+layers at 100 samples take about 6 s. Memory doesn't grow with the number of batches.
 
 ## How far to trust it
 

@@ -17,10 +17,7 @@ pub fn ThicknessError.nm_at(self, thickness_nm: F64) -> F64 { @nm + @fraction * 
 
 fn ThicknessError.is_valid(self) -> Bool { is_amount(@nm) and is_amount(@fraction) }
 
-// An error that's larger than its layer would call for a negative thickness.
-fn ThicknessError.fits(self, layer: Layer) -> Bool {
-  @nm_at(layer.thickness_nm) <= layer.thickness_nm
-}
+fn ThicknessError.fits(self, layer: Layer) -> Bool { layer.can_lose(@nm_at(layer.thickness_nm)) }
 
 pub data Material {
   index: Dispersion,
@@ -40,6 +37,9 @@ pub data Layer {
   // Moves this layer alone.
   error: ThicknessError = ThicknessError {},
 }
+
+// An error that's larger than its layer would call for a negative thickness.
+fn Layer.can_lose(self, error_nm: F64) -> Bool { error_nm <= @thickness_nm + rounding_nm }
 
 pub data Design {
   materials: List<Material>,
@@ -94,8 +94,7 @@ pub fn Design.validate_combined_errors(self) fails Problem {
   for at, layer in @layers {
     own_nm = layer.error.nm_at(layer.thickness_nm)
     shared_nm = @materials[layer.material].shared_error.nm_at(layer.thickness_nm)
-    thinnest_nm = layer.thickness_nm + (-own_nm - shared_nm)
-    if not thinnest_nm >= 0.0 { fail :combined_errors_exceed_thickness(at) }
+    if not layer.can_lose(own_nm + shared_nm) { fail :combined_errors_exceed_thickness(at) }
   }
 }
 

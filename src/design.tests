@@ -51,6 +51,18 @@ test "an error may take a whole layer away, but no more" {
   expect design.validate() fails :error_exceeds_thickness(1)
 }
 
+test "a layer's two errors share one allowance for rounding" {
+  nm = each(0.0, 3.3, 100_000.0)
+  var design = on_glass([layer(fluoride, nm)])
+  design.layers[0].error.nm = nm + 1e-9
+  design.validate()
+  design.validate_combined_errors()
+
+  design.materials[fluoride].shared_error.nm = 1e-10
+  design.validate()
+  expect design.validate_combined_errors() fails :combined_errors_exceed_thickness(0)
+}
+
 test "a reach may be any finite size but a negative one, whether or not it's needed" {
   material = each(air, glass, fluoride, titania)
   var design = on_glass([])

@@ -50,7 +50,9 @@ pub spec fn thickness_of(design: Design, variation: Variation, at: Int) -> F64 {
     else => 0.0
   }
 
-  if shift == 0.0 { layer.thickness_nm } else { layer.thickness_nm + shift }
+  // A thickness that would be below 0 is 0.
+  stays = shift == 0.0 or (layer.thickness_nm == 0.0 and shift < 0.0)
+  if stays { layer.thickness_nm } else { max(layer.thickness_nm + shift, 0.0) }
 }
 
 // Whether it's a rerun that has the design's thicknesses, as one without the only error does.

@@ -83,7 +83,7 @@ spec fn error_makes_sense(error: ThicknessError) -> Bool {
 pub spec fn errors_fit(design: Design, layer: Layer) -> Bool {
   material = design.materials.get(layer.material) else return true
   (own, shared, nm) = (layer.error, material.shared_error, layer.thickness_nm)
-  own.nm + own.fraction * nm <= nm and shared.nm + shared.fraction * nm <= nm
+  own.nm + own.fraction * nm <= nm + 1e-9 and shared.nm + shared.fraction * nm <= nm + 1e-9
 }
 
 pub spec fn design_makes_sense(design: Design) -> Bool {
@@ -132,7 +132,7 @@ pub spec fn is_fault_of_design(problem: Problem, design: Design) -> Bool {
 pub spec fn errors_fit_together(design: Design, layer: Layer) -> Bool {
   material = design.materials.get(layer.material) else return true
   (own, shared, nm) = (layer.error, material.shared_error, layer.thickness_nm)
-  nm + (-(own.nm + own.fraction * nm) - (shared.nm + shared.fraction * nm)) >= 0.0
+  (own.nm + own.fraction * nm) + (shared.nm + shared.fraction * nm) <= nm + 1e-9
 }
 
 pub spec fn can_combine_errors(design: Design) -> Bool {

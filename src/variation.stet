@@ -7,7 +7,7 @@ import ./design { Design }
 import ./light { Ray }
 import ./model { films_of, is_design_again, seam_of, split_of, split_of_films, thickness_of }
 import ./optics { Change }
-import ./sense { can_combine_errors, design_makes_sense }
+import ./sense { design_makes_sense }
 
 // One process error: a layer's own, or the one that a material's layers share.
 pub type Source = layer(Int) | material(Int)
@@ -124,7 +124,7 @@ fn Variation.thickness_nm(self, design: Design, at: Int) -> F64 {
       :as_designed => result == design.layers[at].thickness_nm
       :thinner(_) => 0.0 <= result <= design.layers[at].thickness_nm
       :thicker(_) => result >= design.layers[at].thickness_nm
-      :batch(_) | :rerun(_) => result >= 0.0 or not can_combine_errors(design)
+      :batch(_) | :rerun(_) => result >= 0.0
     }
   }
 
@@ -142,7 +142,10 @@ fn Variation.thickness_nm(self, design: Design, at: Int) -> F64 {
 
   // A layer that doesn't move keeps every bit of its thickness, even if that's -0.
   designed = design.layers[at].thickness_nm
-  if shift == 0.0 { designed } else { designed + shift }
+  if shift == 0.0 or (designed == 0.0 and shift < 0.0) { return designed }
+
+  // Errors may exceed their layer by `rounding_nm`, and then they just take all of it away.
+  max(designed + shift, 0.0)
 }
 
 pub fn Variation.thicknesses_nm(self, design: Design) -> List<F64> {

@@ -1,4 +1,4 @@
-import ./design { ThicknessError }
+import ./design { Layer, ThicknessError }
 import ./samples { fluoride, glass, layer, on_glass, titania }
 
 fn sandwich() -> Design {
@@ -30,6 +30,25 @@ test "a shared error moves all of its material's layers together" {
 test "a layer of -0 nm doesn't move" {
   design = on_glass([layer(fluoride, -0.0)])
   expect Variation.thicker(:layer(0)).thicknesses_nm(design)[0].bits() == (-0.0).bits()
+}
+
+test "errors that exceed a layer by a rounding's worth leave it at 0, in every kind of variation" {
+  nm = each(-0.0, 0.0, 1e-10)
+  error = ThicknessError { nm: 5e-10 }
+  var design = on_glass([Layer { ..layer(fluoride, nm), error }])
+  design.materials[fluoride].shared_error = error
+  design.validate()
+  design.validate_combined_errors()
+
+  source = each(Source.layer(0), Source.material(fluoride))
+  batches = List.filled_by(100, number => Batch { number, seed: 7, spread: :even })
+  variations: List<Variation> = each(
+    List.filled(1, Variation.thinner(source)),
+    batches.map(batch => Variation.batch(batch)),
+    batches.map(batch => Variation.rerun(Rerun { batch, without: source })),
+  )
+
+  expect variations.map(variation => variation.thicknesses_nm(design)[0]).min() == 0.0
 }
 
 test "in a batch, each error moves its layers by its designed size times its setting" (

@@ -76,6 +76,7 @@ inline std::vector<coating_Layer> varied(const coating_Design& design, coating_S
   std::vector<coating_Layer> layers(design.layers.data, design.layers.data + design.layers.size);
   auto apply = [&](coating_Layer& layer, coating_ThicknessError error) {
     layer.thickness_nm = layer.thickness_nm * (1 + sign * error.fraction) + sign * error.nm;
+    layer.thickness_nm = std::max(layer.thickness_nm, 0.0);
   };
 
   if (source.kind == coating_Source_layer) {
@@ -123,6 +124,7 @@ inline std::vector<coating_Layer> deposited(const coating_Design& design, coatin
     }
   }
 
+  for (auto& layer : layers) layer.thickness_nm = std::max(layer.thickness_nm, 0.0);
   return layers;
 }
 

@@ -406,6 +406,29 @@ void the_very_ends_of_a_reach_match_the_reference_in_every_call() {
   }
 }
 
+void errors_that_just_fit_match_the_reference_in_every_call() {
+  for (unsigned seed = 0; seed < 200; seed++) {
+    Job job(seed, 1 + seed % 8, 2, 2);
+
+    // These are in tenths of a nanometer, so that the sums are exact.
+    const size_t shared = job.random.below(500);
+    for (auto& material : job.materials) material.shared_error = {shared / 10.0, 0};
+    for (auto& layer : job.layers) {
+      const size_t own = job.random.below(500);
+      layer.thickness_nm = (own + shared) / 10.0;
+      layer.error = {own / 10.0, 0};
+    }
+
+    // This layer's error is all allowance, so half of its batches would be below 0.
+    job.layers.push_back({int64_t(job.materials.size()), 0, {1e-9, 0}});
+    job.materials.emplace_back().index.constant = 20;
+
+    check_spectrum(job);
+    check_report(job, job.band, job.band, job.band);
+    check_estimate(job, job.band, {1 + seed % 5, seed, coating_Spread(seed % 2)});
+  }
+}
+
 // This would take minutes if each variation multiplied the whole stack again.
 void check_thousand_layers(const Job& job) {
   const coating_Requirement requirements[] = {{job.light(), 0.5, 1}};
@@ -591,6 +614,7 @@ int main() {
   estimates_match_the_reference();
   continued_indexes_match_the_reference_in_every_call();
   the_very_ends_of_a_reach_match_the_reference_in_every_call();
+  errors_that_just_fit_match_the_reference_in_every_call();
   a_thousand_faint_layers_are_assessed();
   a_thousand_strong_layers_are_assessed();
   threads_can_share_a_design();

@@ -21,8 +21,7 @@ pub proof fn change_gives_variation(
 proof fn no_batch_is_negative(design: Design, variation: Variation, at: Int) {
   require 0 <= at < design.layers.size
 
-  spec applies =
-    design_makes_sense(design) and can_combine_errors(design) and variation is :batch(_) | :rerun(_)
+  spec applies = design_makes_sense(design) and variation is :batch(_) | :rerun(_)
   claim if applies { thickness_of(design, variation, at) >= 0.0 }
 
   if not applies { return }
@@ -31,14 +30,14 @@ proof fn no_batch_is_negative(design: Design, variation: Variation, at: Int) {
   own = layer.error.nm_at(nm)
   shared = design.materials[layer.material].shared_error.nm_at(nm)
   match variation {
-    :batch(batch) => no_settings_are_thinner(
+    :batch(batch) => no_settings_are_negative(
       nm,
       own,
       shared,
       batch.setting(:layer(at)),
       batch.setting(:material(layer.material)),
     )
-    :rerun(rerun) => no_settings_are_thinner(
+    :rerun(rerun) => no_settings_are_negative(
       nm,
       own,
       shared,
@@ -49,20 +48,19 @@ proof fn no_batch_is_negative(design: Design, variation: Variation, at: Int) {
   }
 }
 
-proof fn no_settings_are_thinner(
+proof fn no_settings_are_negative(
   nm: F64,
   own: F64,
   shared: F64,
   own_setting: F64,
   shared_setting: F64,
 ) {
-  require nm.is_finite(), 0.0 <= own <= nm, 0.0 <= shared <= nm, nm + (-own - shared) >= 0.0
+  require nm.is_finite(), 0.0 <= own <= nm + 1e-9, 0.0 <= shared <= nm + 1e-9
   require -1.0 <= own_setting <= 1.0, -1.0 <= shared_setting <= 1.0
-  claim nm + (own * own_setting + shared * shared_setting) >= 0.0
+  claim max(nm + (own * own_setting + shared * shared_setting), 0.0) >= 0.0
 
+  // Each term is finite, so their sum isn't NaN.
+  prove nm + 1e-9 <= F64.max_value() + 1e-9
   prove -own <= own * own_setting <= own
   prove -shared <= shared * shared_setting <= shared
-  prove -own - shared == -own + -shared
-  prove -own + -shared <= own * own_setting + -shared
-  prove own * own_setting + -shared <= own * own_setting + shared * shared_setting
 }
