@@ -89,6 +89,11 @@ sample, and never to a band's average. The back of the lens isn't counted.
 To allow for rounding, an error may exceed its layer's thickness by up to **1e-9 nm**, and a thickness
 that would then be below 0 is 0. Every call refuses a larger error, the layer's own or a shared one.
 
+**A share is measured on a requirement's worst margin,** and not at each sample. So splitting a
+requirement in two can change which error is first. One that fails as designed can take over the
+ranking with infinite shares. Before you tighten an error, look at each verdict's own
+`sensitivities`, and at the estimate's `savings`.
+
 ## Use a material past its measurements
 
 A wavelength outside a material's measured points is refused, unless you give that material a reach.
@@ -103,6 +108,10 @@ const coating_Material crown = {
 **An index out there is continued, not measured.** It follows the straight line through the first two
 points or the last two, and a material with one point keeps that point's index. Real indexes curve,
 so the further out you go, the less it's worth. Results don't mark which indexes were continued.
+
+**Two close points can set a wild slope.** Crown that's measured as 1.514 at 699.9 nm and 1.513 at 700
+is continued to 1.413 at 710, and passes a limit that real crown fails. Check the two points at each
+end of a material's file before you give it a reach.
 
 Each material has its own reach, whether it's in a layer, the substrate or the incident medium, and
 a constant index ignores it. A reach has no upper limit, but one that's negative, infinite or not a
@@ -137,6 +146,9 @@ without each error in turn.
 - `verdicts` has each requirement's failed batches, status and worst sample. Here the tested
   variations are the report's, every batch and every rerun, so even a yield of 1 can have too little
   margin. `has_enough_margin` says whether every verdict has enough.
+
+**An estimate isn't a worst case.** It can have enough margin though errors within their ranges would
+fail together, most of all with the `bell` spread, which seldom draws a setting near either end.
 
 To graph a batch, give `spectrum` the design with that batch's thicknesses **and no errors**, since
 it refuses a layer that has become thinner than its error. If a worst sample is from a batch, its
