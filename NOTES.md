@@ -1,9 +1,9 @@
 # Notes
 
 ## Open questions
-- What should happen where a long reach continues an index to under 0.1 or over 100? The ticket
-  doesn't say, and a falling line even goes negative in the end. By rule 6, that wavelength is refused
-  like one beyond the reach. The reach itself is still valid, and nearer wavelengths get answers.
+- Should an index that's continued to exactly 0.1 or 100 get an allowance for rounding too? Only
+  lengths have one. So 0.3 at 400 nm and 0.5 at 410 are continued to a hair under 0.1 at 390, and that
+  wavelength is refused for its index, though it's within a reach of 10.
 
 ## Rules that must always hold
 1. **Light adds up.** Reflected and transmitted light add up to the incoming light, to within 1e-9
@@ -28,13 +28,15 @@
 10. **One index.** A spectrum, a report and an estimate all use the same index for a material at a
     wavelength.
 11. **Right at a limit is within it.** For lengths up to 100,000 nm, a wavelength at the very end of
-    a reach, and errors that exactly fit their layer, are never refused because of rounding.
+    a reach, and errors that exactly fit their layer, are never refused because those lengths round.
 12. **No negative thickness.** No tested variation, batch or rerun has a thickness below 0.
 
 ## Other rules
 - One problem refuses the whole call. There are no partial reports or estimates.
 - An index under 0.1 or over 100 is refused, whether it's given or continued.
 - A wavelength beyond the reach of a material that's in use is refused.
+- The allowance of 1e-9 nm is itself added in floating point, so a length that's past its limit by
+  just that much may go either way.
 - A reach that's negative, infinite or not a number is refused in every call, even if its material is
   constant or isn't in use.
 - A sample at the very center of a resonance that floating point can't resolve may be refused. One

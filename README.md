@@ -167,8 +167,8 @@ layers at 100 samples take about 6 s. Memory doesn't grow with the number of bat
   report uses for the design with no errors, and its transmittance is from the same calculation.
 - Every layer and every deposited material is tested both too thin and too thick, at every sample.
   A layer's error moves that layer alone, and a shared one moves all of its material's layers, each
-  by `nm` plus `fraction` of its thickness. The reflectance is that of a stack of those thicknesses,
-  worked out from scratch.
+  by `nm` plus `fraction` of its thickness, but never to below 0. The reflectance is that of a stack
+  of those thicknesses, worked out from scratch.
 - Every requirement gets exactly one verdict. It names one of that requirement's wavelengths and
   angles, and no other sample of any tested variation has less margin.
 - Neither a verdict nor the report says there's enough margin if a tested variation is outside the
@@ -183,8 +183,8 @@ layers at 100 samples take about 6 s. Memory doesn't grow with the number of bat
   Every other refusal names a fault that the input really has.
 
 And of an estimate:
-- A batch's thickness is the designed one, plus each of the layer's two errors times its setting.
-  It's never negative.
+- A batch's thickness is the designed one, plus each of the layer's two errors times its setting,
+  or 0 if that would be negative.
 - A batch is counted good exactly when every sample is at least 1e-9 inside its limits. Its
   reflectances are, to the last bit, those in a spectrum of its `batch_thicknesses`.
 - Each error is listed once, with its good reruns less the good batches, and the most saved is first.
@@ -200,13 +200,21 @@ And of a reach, with the claims in [dispersion.stet](src/dispersion.stet):
   transmittance, in any variation or batch, and its index is never missing.
 - Beyond those points, a material has an index exactly where the wavelength is within its reach and
   the continued index is from 0.1 to 100. That index comes from the two points at the nearer end, or
-  from the only one. With a reach of 0, nothing is continued. The reach's ends are rounded here, so
-  it isn't proved that the end you had in mind is included, and with fractions it may not be.
+  from the only one. With a reach of 0, nothing is continued.
 - A spectrum, a report and an estimate all use the same index for a material at a wavelength.
 
-It's also proved that no input makes the library's code panic. An enum value that isn't in the
-header still stops the call, and coating.hpp throws `std::runtime_error`. A lack of memory throws
-that or `std::bad_alloc`, and the call frees what it held. Those two are only tested.
+And of a job that's right at a limit, with the claims there and in [design.stet](src/design.stet).
+These go by the decimals that you typed, for lengths up to 100,000 nm and fractions up to 1, with up
+to nine decimal places:
+- A reach includes both of its ends, and no wavelength that's 2e-9 nm or more past one. The index
+  there still has to be from 0.1 to 100, with no allowance for rounding.
+- A layer is never refused as too thin for an error that fits it, even exactly, or for two that fit
+  it together. Errors that are too large by 2e-9 nm or more never count as fitting.
+
+It's also proved that no tested variation, batch or rerun has a negative thickness, and that no input
+makes the library's code panic. An enum value that isn't in the header still stops the call, and
+coating.hpp throws `std::runtime_error`. A lack of memory throws that or `std::bad_alloc`, and the
+call frees what it held. Those two are only tested.
 
 **Where the proofs stop.** They take "reflectance" to mean what [model.stet](src/model.stet) works
 out, in floating point. That model uses the library's own formulas for the optics, and for an index
