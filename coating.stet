@@ -262,8 +262,8 @@ pub proof fn batch_is_as_graphed(design: Design, batch: Batch, graphed: Design, 
   prove seam_of(design, :batch(batch)) == 0 and seam_of(graphed, :as_designed) == 0
 }
 
-// **A reach only adds.** Whatever a material's reach, a wavelength from its first measured point to
-// its last has the same indexes available, and the same sample in every variation.
+// **One index.** Whatever a material's reach, a wavelength from its first measured point to its
+// last has the same indexes available, and the same sample in every variation.
 pub proof fn reach_changes_no_measured_sample(
   design: Design,
   other: Design,
