@@ -2,10 +2,11 @@ import math { pi, tau }
 
 import ./src/batch { Rerun, Spread }
 import ./src/design { Layer, Material, ThicknessError }
-import ./src/dispersion { IndexPoint }
 import ./src/light { Polarization }
 import ./src/problem { MissingIndex, Overflow }
-import ./src/samples { air, fluoride, glass, head_on, layer, on_glass, titania }
+import ./src/samples {
+  air, at_most, even, fluoride, glass, head_on, layer, measured, on_glass, single_layer, titania,
+}
 import ./src/variation { Source }
 
 test "a spectrum has each wavelength at each angle, in the caller's order" {
@@ -198,8 +199,8 @@ expect describe(:overflow(Overflow { wavelength_nm: 550.0, angle_deg: 10.0 }))
   .ends_with("at 550 nm and 10 degrees")
 
 test "each requirement gets its own verdict, and any one of them can sink the design" {
-  loose = Requirement { light: head_on([500.0]), max_reflectance: 0.05 }
-  tight = Requirement { light: head_on([600.0]), max_reflectance: 0.03 }
+  loose = at_most(0.05, [500.0])
+  tight = at_most(0.03, [600.0])
   expect assess(on_glass([]), [loose, loose]).has_enough_margin
 
   report = assess(on_glass([]), [loose, tight, loose])
@@ -213,8 +214,8 @@ test "a layer that the light can't see doesn't outrank the one that spoils the b
   var design = on_glass([layer(fluoride, 200.0), layer(glass, F64(each(90..110)))])
   design.layers[0].error.nm = 10.0
   design.layers[1].error.nm = 7.0
-  green = Requirement { light: head_on([552.0]), max_reflectance: 0.03 }
-  infrared = Requirement { light: head_on([1104.0]), max_reflectance: 0.0142 }
+  green = at_most(0.03)
+  infrared = at_most(0.0142, [1104.0])
 
   worst = assess(design, [green, infrared]).ranking[0]
   expect (worst.requirement, worst.sensitivity.source) == (1, :layer(0))
@@ -226,8 +227,8 @@ test "an unseen layer isn't blamed where the design is exactly on a limit" {
   var design = on_glass([layer(fluoride, 200.0), layer(glass, 58.0)])
   design.layers[0].error.nm = 10.0
   design.layers[1].error.nm = 7.0
-  green = Requirement { light: head_on([552.0]), max_reflectance: 0.04 }
-  infrared = Requirement { light: head_on([1104.0]), max_reflectance: 0.0142 }
+  green = at_most(0.04)
+  infrared = at_most(0.0142, [1104.0])
 
   worst = assess(design, [green, infrared]).ranking[0]
   expect (worst.requirement, worst.sensitivity.source) == (1, :layer(0))
@@ -255,7 +256,7 @@ test "an unseen layer has no share to speak of, however near a limit is" (
 
 test "errors that tie overall keep the design's order, and name the first requirement" {
   design = on_glass([layer(titania, 50.0), layer(fluoride, 100.0)])
-  requirement = Requirement { light: head_on([500.0]), max_reflectance: 0.9 }
+  requirement = at_most(0.9, [500.0])
   ranking = assess(design, [requirement, requirement]).ranking
   expect ranking.map(risk => (risk.requirement, risk.sensitivity.source))
     == [(0, :layer(0)), (0, :layer(1)), (0, :material(fluoride)), (0, :material(titania))]
@@ -264,7 +265,7 @@ test "errors that tie overall keep the design's order, and name the first requir
 test "nothing passes for lack of anything to test" {
   expect assess(on_glass([]), []) fails :no_requirements
 
-  good = Requirement { light: head_on([500.0]), max_reflectance: 0.05 }
+  good = at_most(0.05, [500.0])
   light = each(head_on([]), Light { ..good.light, angles_deg: [] })
   expect assess(on_glass([]), [good, Requirement { ..good, light }]) fails :no_samples(1)
 }
@@ -274,18 +275,6 @@ test "limits that are percentages, reversed, absent or not numbers are refused" 
     each((0.0, 1.5), (0.6, 0.4), (-0.1, 0.5), (0.0, 1.0), (F64.nan(), 0.5), (0.5, F64.nan()))
   requirement = Requirement { light: head_on([500.0]), min_reflectance, max_reflectance }
   expect assess(on_glass([]), [requirement]) fails :bad_limits(0)
-}
-
-// One layer of fluoride, with an error of its own and a shared one.
-fn single_layer(
-  thickness_nm: F64,
-  own_nm: F64,
-  shared: ThicknessError = ThicknessError {},
-) -> Design {
-  var design = on_glass([layer(fluoride, thickness_nm)])
-  design.layers[0].error.nm = own_nm
-  design.materials[fluoride].shared_error = shared
-  design
 }
 
 test "two coaters have the same luck, and another seed has other luck" (
@@ -317,12 +306,6 @@ test "a batch's thicknesses are refused for errors that only fit one at a time, 
     number: each(-1, 1_000_000),
   }) fails :bad_batch_number(_)
 }
-
-fn at_most(max_reflectance: F64) -> Requirement {
-  Requirement { light: head_on([552.0]), max_reflectance }
-}
-
-fn even(batches: Int) -> Plan { Plan { batches, seed: 7, spread: :even } }
 
 fn Estimate.saved(self) -> List<(Source, Int)> {
   @savings.map(saving => (saving.source, saving.saved_batches))
@@ -531,17 +514,12 @@ test "an estimate is refused if the report overflows" {
   expect estimate_yield(single_layer(1e300, 0.0), [at_most(0.05)], even(1)) fails :overflow(_)
 }
 
-fn measured(points: [(F64, F64)], reach_nm: F64) -> Material {
-  listed = points.map(((wavelength_nm, index)) => IndexPoint { wavelength_nm, index })
-  Material { index: :measured(listed), reach_nm }
-}
-
 fn tantala(reach_nm: F64) -> Material {
-  measured([(400.0, 2.21), (550.0, 2.12), (700.0, 2.09)], reach_nm)
+  Material { index: measured([(400.0, 2.21), (550.0, 2.12), (700.0, 2.09)]), reach_nm }
 }
 
 fn crown(reach_nm: F64) -> Material {
-  measured([(400.0, 1.531), (550.0, 1.519), (700.0, 1.513)], reach_nm)
+  Material { index: measured([(400.0, 1.531), (550.0, 1.519), (700.0, 1.513)]), reach_nm }
 }
 
 fn bare(take substrate: Material) -> Design {
@@ -581,7 +559,7 @@ test "a wavelength beyond the reach is refused" {
 }
 
 test "one laser line keeps its index on both sides" {
-  design = bare(measured([(633.0, 1.5)], reach_nm: 1.0))
+  design = bare(Material { index: measured([(633.0, 1.5)]), reach_nm: 1.0 })
   expect design.reflects(each(632.0, 632.8, 634.0), 4.0)
   expect spectrum(design, head_on([634.5])) fails problem and problem == no_index(glass, 634.5)
 }
@@ -604,33 +582,35 @@ test "a reach does nothing to a constant index" {
   expect design.reflects(each(200.0, 5000.0), 4.0)
 }
 
+// These go 10 nm past each end of the measurements of crown and of tantala.
+const wide_band_nm: List<F64> = [390.0, 550.0, 710.0]
+
 fn coated_crown() -> Design {
   var design = single_layer(100.0, 5.0)
   design.materials[glass] = crown(reach_nm: 10.0)
   design
 }
 
-fn wide_band() -> Requirement {
-  Requirement { light: head_on([390.0, 550.0, 710.0]), max_reflectance: 0.025 }
-}
-
 test "a band that's wider than the measurements gets a report and an estimate" {
-  verdict = assess(coated_crown(), [wide_band()]).verdicts[0]
+  band = at_most(0.025, wide_band_nm)
+  verdict = assess(coated_crown(), [band]).verdicts[0]
   (designed, worst) = (verdict.as_designed, verdict.worst)
   expect designed.ray.wavelength_nm == 390.0 and designed.reflectance.is_near(0.023940, 5e-7)
   expect verdict.status == :too_little_margin and worst.variation == :thicker(:layer(0))
   expect worst.ray.wavelength_nm == 390.0 and worst.reflectance.is_near(0.027504, 5e-7)
 
   plan = Plan { ..even(100_000), seed: each(-1, 7) }
-  expect estimate_yield(coated_crown(), [wide_band()], plan).yield.is_near(0.650, 0.01)
+  expect estimate_yield(coated_crown(), [band], plan).yield.is_near(0.650, 0.01)
 }
 
 test "every call refuses a bad reach, even of a material that nothing uses" {
   var design = coated_crown()
   design.materials.push(tantala(reach_nm: each(-1.0, F64.infinity(), F64.nan())))
-  expect spectrum(design, wide_band().light) fails :bad_reach(4)
-  expect assess(design, [wide_band()]) fails :bad_reach(4)
-  expect estimate_yield(design, [wide_band()], even(100_000)) fails :bad_reach(4)
+
+  band = at_most(0.025, wide_band_nm)
+  expect spectrum(design, band.light) fails :bad_reach(4)
+  expect assess(design, [band]) fails :bad_reach(4)
+  expect estimate_yield(design, [band], even(100_000)) fails :bad_reach(4)
   expect batch_thicknesses(design, even(1).batch(0)) fails :bad_reach(4)
 }
 
@@ -638,7 +618,7 @@ test "an index that's continued below zero gets no verdict, and spoils no other 
   material = each(air, glass, fluoride)
   var design = single_layer(100.0, 5.0)
   design.materials[material] = tantala(reach_nm: 1e6)
-  expect assess(design, [wide_band()]) succeeds
+  expect assess(design, [at_most(0.025, wide_band_nm)]) succeeds
 
   far = Requirement { light: head_on([550.0, 20_000.0]), min_reflectance: 0.01 }
   refusal = no_index(material, 20_000.0)
@@ -650,7 +630,7 @@ test "an index that's continued below zero gets no verdict, and spoils no other 
 test "a reach includes its very end, however that rounds" {
   (point_nm, reach_nm, nm) =
     each((513.7, 10.0, 503.7), (515.2, 10.0, 505.2), (400.1, 0.2, 399.9), (632.8, 0.3, 633.1))
-  expect bare(measured([(point_nm, 1.5)], reach_nm)).reflects(nm, 4.0)
+  expect bare(Material { index: measured([(point_nm, 1.5)]), reach_nm }).reflects(nm, 4.0)
 }
 
 test "a wavelength just past a reach is refused, and a reach of 0 continues nothing" {
@@ -661,12 +641,14 @@ test "a wavelength just past a reach is refused, and a reach of 0 continues noth
     (632.8, -0.0, 632.7999999999),
   )
 
-  design = bare(measured([(point_nm, 1.5)], reach_nm))
+  design = bare(Material { index: measured([(point_nm, 1.5)]), reach_nm })
   expect spectrum(design, head_on([nm])) fails problem and problem == no_index(glass, nm)
 }
 
 // Its reach ends at 505.2 nm, but 515.2 less 10 rounds to a little more than that.
-fn green_to_red() -> Material { measured([(515.2, 2.14), (632.8, 2.10)], reach_nm: 10.0) }
+fn green_to_red() -> Material {
+  Material { index: measured([(515.2, 2.14), (632.8, 2.10)]), reach_nm: 10.0 }
+}
 
 test "a substrate and an incident medium both reach to the very end" {
   (incident_medium, substrate) = each((air, glass), (glass, air))
@@ -678,7 +660,7 @@ test "a layer at the very end of its reach gets a spectrum, a report and an esti
   design.materials[fluoride] = green_to_red()
   expect design.reflects(505.2, 9.5682)
 
-  requirement = Requirement { light: head_on([505.2]), max_reflectance: 0.15 }
+  requirement = at_most(0.15, [505.2])
   report = assess(design, [requirement])
   worst = report.verdicts[0].worst
   expect report.has_enough_margin
@@ -686,53 +668,59 @@ test "a layer at the very end of its reach gets a spectrum, a report and an esti
   expect estimate_yield(design, [requirement], even(100)).yield == 1.0
 }
 
-fn dim_green() -> Requirement {
-  Requirement { light: head_on([550.0]), max_reflectance: 0.05 }
-}
-
 test "two errors that just fit their layer get an estimate" {
   design = single_layer(3.3, 1.1, ThicknessError { nm: 2.2 })
   expect design.reflects(550.0, 3.9932)
 
   plan = Plan { ..even(1000), spread: each(Spread.all) }
-  found = estimate_yield(design, [dim_green()], plan)
+  found = estimate_yield(design, [at_most(0.05, [550.0])], plan)
   expect found.yield == 1.0 and found.has_enough_margin
   for number in 0..plan.batches {
     expect batch_thicknesses(design, plan.batch(number))[0] >= 0.0
   }
 }
 
-// A layer of 3 nm, whose only error is either its own or the shared one.
-fn thin_layer_with(error: ThicknessError) -> Design {
-  each(on_glass([Layer { ..layer(fluoride, 3.0), error }]), single_layer(3.0, 0.0, error))
+// A layer of 3 nm, with this one error.
+fn thin_layer_with(source: Source, error: ThicknessError) -> Design {
+  var design = on_glass([layer(fluoride, 3.0)])
+  match source {
+    :layer(at) => design.layers[at].error = error
+    :material(at) => design.materials[at].shared_error = error
+  }
+
+  design
 }
 
 test "every call accepts one error that just fits its layer" {
-  design = thin_layer_with(ThicknessError { nm: 0.6, fraction: 0.8 })
-  source: Source = if design.layers[0].error.nm > 0.0 { :layer(0) } else { :material(fluoride) }
+  source = each(Source.layer(0), Source.material(fluoride))
+  design = thin_layer_with(source, ThicknessError { nm: 0.6, fraction: 0.8 })
+  dim = at_most(0.05, [550.0])
 
-  report = assess(design, [dim_green()])
+  report = assess(design, [dim])
   worst = report.verdicts[0].worst
   expect report.has_enough_margin
   expect worst.variation == :thinner(source) and worst.reflectance.is_near(0.04, 1e-15)
   expect worst.variation.thicknesses_nm(design) == [0.0]
 
-  expect spectrum(design, dim_green().light) succeeds
-  expect estimate_yield(design, [dim_green()], even(1000)).yield == 1.0
+  expect spectrum(design, dim.light) succeeds
+  expect estimate_yield(design, [dim], even(1000)).yield == 1.0
   expect batch_thicknesses(design, even(1).batch(0)) succeeds
 }
 
 test "two errors that are slightly too large together get a report, but no batches" {
   design = single_layer(3.3, 1.1, ThicknessError { nm: 2.200001 })
-  expect assess(design, [dim_green()]).has_enough_margin
-  expect estimate_yield(design, [dim_green()], even(1)) fails :combined_errors_exceed_thickness(0)
+  dim = at_most(0.05, [550.0])
+  expect assess(design, [dim]).has_enough_margin
+  expect estimate_yield(design, [dim], even(1)) fails :combined_errors_exceed_thickness(0)
   expect batch_thicknesses(design, even(1).batch(0)) fails :combined_errors_exceed_thickness(0)
 }
 
 test "every call refuses one error that's slightly too large" {
-  design = thin_layer_with(ThicknessError { nm: 0.600001, fraction: 0.8 })
-  expect spectrum(design, dim_green().light) fails :error_exceeds_thickness(0)
-  expect assess(design, [dim_green()]) fails :error_exceeds_thickness(0)
-  expect estimate_yield(design, [dim_green()], even(1)) fails :error_exceeds_thickness(0)
+  source = each(Source.layer(0), Source.material(fluoride))
+  design = thin_layer_with(source, ThicknessError { nm: 0.600001, fraction: 0.8 })
+  dim = at_most(0.05, [550.0])
+  expect spectrum(design, dim.light) fails :error_exceeds_thickness(0)
+  expect assess(design, [dim]) fails :error_exceeds_thickness(0)
+  expect estimate_yield(design, [dim], even(1)) fails :error_exceeds_thickness(0)
   expect batch_thicknesses(design, even(1).batch(0)) fails :error_exceeds_thickness(0)
 }

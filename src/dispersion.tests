@@ -1,6 +1,4 @@
-fn measured(points: [(F64, F64)]) -> Dispersion {
-  :measured(points.map(((wavelength_nm, index)) => IndexPoint { wavelength_nm, index }))
-}
+import ./samples { measured }
 
 fn titania() -> Dispersion { measured([(400.0, 2.5), (500.0, 2.25), (700.0, 2.0)]) }
 

@@ -1,16 +1,5 @@
 import ./light { Light }
-import ./samples { air, fluoride, glass, head_on, layer, on_glass }
-
-fn at_most(max_reflectance: F64) -> Requirement {
-  Requirement { light: head_on([552.0]), max_reflectance }
-}
-
-// At 552 nm, 100 nm of fluoride reflects 1.41%. It's 1.48% at 10 nm more or less, and 1.66% at 20.
-fn single_layer(thickness_nm: F64, error_nm: F64) -> Design {
-  var design = on_glass([layer(fluoride, thickness_nm)])
-  design.layers[0].error.nm = error_nm
-  design
-}
+import ./samples { air, at_most, fluoride, glass, head_on, layer, on_glass, single_layer }
 
 test "the status follows the limit" {
   design = single_layer(100.0, 10.0)
@@ -45,14 +34,14 @@ test "the worst wavelength and angle are found wherever they're listed" {
 }
 
 test "an error can move the worst wavelength to the other end of the band" {
-  band = Requirement { light: head_on([470.0, 550.0, 680.0]), max_reflectance: 0.03 }
+  band = at_most(0.03, [470.0, 550.0, 680.0])
   verdict = judge(single_layer(100.0, 10.0), band)
   expect verdict.as_designed.ray.wavelength_nm == 680.0
   expect verdict.worst.ray.wavelength_nm == 470.0
 }
 
 test "a tie names the first sample" {
-  band = Requirement { light: head_on([600.0, 500.0]), max_reflectance: 0.05 }
+  band = at_most(0.05, [600.0, 500.0])
   expect judge(on_glass([]), band).worst.ray.wavelength_nm == 600.0
   expect judge(single_layer(100.0, 0.0), band).worst.variation == :as_designed
 }
