@@ -45,13 +45,6 @@ test "impossible light is refused" {
   expect spectrum(on_glass([]), light) fails :bad_angle(_)
 }
 
-test "only the materials in use need an index at the wavelength" {
-  expect spectrum(on_glass([layer(fluoride, 100.0)]), head_on([800.0])).size == 1
-  expect spectrum(on_glass([layer(titania, 100.0)]), head_on([800.0])) fails :missing_index(
-    MissingIndex { material: 3, .. }
-  )
-}
-
 // A filter that passes all the light at 400 nm, in a band that narrows with each pair of layers.
 // Whole quarter waves have diagonal products, which hardly round at all. So each is laid in two
 // halves, with more glass on each side, which changes nothing for the light.
@@ -418,12 +411,6 @@ test "with half the errors, every batch is good" {
   expect found.good_batches == 100_000 and found.has_enough_margin
 }
 
-test "an estimate refuses errors that only fit one at a time, which a report accepts" {
-  design = single_layer(10.0, 6.0, ThicknessError { nm: 5.0 })
-  expect assess(design, [at_most(0.05)]).has_enough_margin
-  expect estimate_yield(design, [at_most(0.05)], even(1)) fails :combined_errors_exceed_thickness(0)
-}
-
 test "an estimate refuses a bad count, and what a report refuses" {
   design = single_layer(10.0, 5.0, ThicknessError { nm: 5.0 })
   expect estimate_yield(design, [at_most(0.05)], even(1)).good_batches == 1
@@ -512,215 +499,4 @@ test "ties go to the report, then the earliest batch, and then its reruns in ord
 
 test "an estimate is refused if the report overflows" {
   expect estimate_yield(single_layer(1e300, 0.0), [at_most(0.05)], even(1)) fails :overflow(_)
-}
-
-fn tantala(reach_nm: F64) -> Material {
-  Material { index: measured([(400.0, 2.21), (550.0, 2.12), (700.0, 2.09)]), reach_nm }
-}
-
-fn crown(reach_nm: F64) -> Material {
-  Material { index: measured([(400.0, 1.531), (550.0, 1.519), (700.0, 1.513)]), reach_nm }
-}
-
-fn bare(take substrate: Material) -> Design {
-  var design = on_glass([])
-  design.materials[glass] = substrate
-  design
-}
-
-// Whether it reflects this percentage, to four decimal places.
-fn Design.reflects(self, wavelength_nm: F64, percent: F64) -> Bool {
-  (100.0 * spectrum(self, head_on([wavelength_nm]))[0].reflectance).is_near(percent, 5e-5)
-}
-
-fn no_index(material: Int, wavelength_nm: F64) -> Problem {
-  :missing_index(MissingIndex { material, wavelength_nm })
-}
-
-test "a material reaches past both ends of its measurements" {
-  (nm, index, percent) =
-    each((380.0, 2.222, 14.3844), (390.0, 2.216, 14.2967), (720.0, 2.086, 12.3842))
-  design = bare(tantala(reach_nm: 20.0))
-  expect design.index_of(glass, nm).is_near(index, 1e-15)
-  expect design.reflects(nm, percent)
-}
-
-test "a reach changes nothing from the first measurement to the last" {
-  (nm, percent) = each((400.0, 14.2089), (475.0, 13.5489), (700.0, 12.4433))
-  design = bare(tantala(reach_nm: 20.0))
-  expect design.reflects(nm, percent)
-  expect spectrum(design, head_on([nm])) == spectrum(bare(tantala(reach_nm: 0.0)), head_on([nm]))
-}
-
-test "a wavelength beyond the reach is refused" {
-  (reach_nm, nm) = each((20.0, 379.999), (20.0, 720.001), (0.0, 399.999), (0.0, 700.001))
-  design = bare(tantala(reach_nm))
-  expect spectrum(design, head_on([nm])) fails problem and problem == no_index(glass, nm)
-}
-
-test "one laser line keeps its index on both sides" {
-  design = bare(Material { index: measured([(633.0, 1.5)]), reach_nm: 1.0 })
-  expect design.reflects(each(632.0, 632.8, 634.0), 4.0)
-  expect spectrum(design, head_on([634.5])) fails problem and problem == no_index(glass, 634.5)
-}
-
-test "each material has its own reach" {
-  var design = bare(crown(reach_nm: 10.0))
-  design.layers.push(layer(design.materials.size, 100.0))
-  design.materials.push(tantala(reach_nm: 20.0))
-  expect design.reflects(390.0, 9.3963)
-  expect spectrum(design, head_on([385.0])) fails problem and problem == no_index(glass, 385.0)
-}
-
-test "the incident medium has a reach too" {
-  design = Design { ..bare(tantala(reach_nm: 20.0)), incident_medium: glass, substrate: air }
-  expect design.reflects(380.0, 14.3844)
-}
-
-test "a reach does nothing to a constant index" {
-  design = bare(Material { index: :constant(1.5), reach_nm: each(0.0, 50.0) })
-  expect design.reflects(each(200.0, 5000.0), 4.0)
-}
-
-// These go 10 nm past each end of the measurements of crown and of tantala.
-const wide_band_nm: List<F64> = [390.0, 550.0, 710.0]
-
-fn coated_crown() -> Design {
-  var design = single_layer(100.0, 5.0)
-  design.materials[glass] = crown(reach_nm: 10.0)
-  design
-}
-
-test "a band that's wider than the measurements gets a report and an estimate" {
-  band = at_most(0.025, wide_band_nm)
-  verdict = assess(coated_crown(), [band]).verdicts[0]
-  (designed, worst) = (verdict.as_designed, verdict.worst)
-  expect designed.ray.wavelength_nm == 390.0 and designed.reflectance.is_near(0.023940, 5e-7)
-  expect verdict.status == :too_little_margin and worst.variation == :thicker(:layer(0))
-  expect worst.ray.wavelength_nm == 390.0 and worst.reflectance.is_near(0.027504, 5e-7)
-
-  plan = Plan { ..even(100_000), seed: each(-1, 7) }
-  expect estimate_yield(coated_crown(), [band], plan).yield.is_near(0.650, 0.01)
-}
-
-test "every call refuses a bad reach, even of a material that nothing uses" {
-  var design = coated_crown()
-  design.materials.push(tantala(reach_nm: each(-1.0, F64.infinity(), F64.nan())))
-
-  band = at_most(0.025, wide_band_nm)
-  expect spectrum(design, band.light) fails :bad_reach(4)
-  expect assess(design, [band]) fails :bad_reach(4)
-  expect estimate_yield(design, [band], even(100_000)) fails :bad_reach(4)
-  expect batch_thicknesses(design, even(1).batch(0)) fails :bad_reach(4)
-}
-
-test "an index that's continued below zero gets no verdict, and spoils no other wavelength" {
-  material = each(air, glass, fluoride)
-  var design = single_layer(100.0, 5.0)
-  design.materials[material] = tantala(reach_nm: 1e6)
-  expect assess(design, [at_most(0.025, wide_band_nm)]) succeeds
-
-  far = Requirement { light: head_on([550.0, 20_000.0]), min_reflectance: 0.01 }
-  refusal = no_index(material, 20_000.0)
-  expect spectrum(design, far.light) fails of_spectrum and of_spectrum == refusal
-  expect assess(design, [far]) fails of_report and of_report == refusal
-  expect estimate_yield(design, [far], even(1)) fails of_estimate and of_estimate == refusal
-}
-
-test "a reach includes its very end, however that rounds" {
-  (point_nm, reach_nm, nm) =
-    each((513.7, 10.0, 503.7), (515.2, 10.0, 505.2), (400.1, 0.2, 399.9), (632.8, 0.3, 633.1))
-  expect bare(Material { index: measured([(point_nm, 1.5)]), reach_nm }).reflects(nm, 4.0)
-}
-
-test "a wavelength just past a reach is refused, and a reach of 0 continues nothing" {
-  (point_nm, reach_nm, nm) = each(
-    (513.7, 10.0, 503.699999),
-    (632.8, 0.3, 633.100001),
-    (632.8, 0.0, 632.8000000001),
-    (632.8, -0.0, 632.7999999999),
-  )
-
-  design = bare(Material { index: measured([(point_nm, 1.5)]), reach_nm })
-  expect spectrum(design, head_on([nm])) fails problem and problem == no_index(glass, nm)
-}
-
-// Its reach ends at 505.2 nm, but 515.2 less 10 rounds to a little more than that.
-fn green_to_red() -> Material {
-  Material { index: measured([(515.2, 2.14), (632.8, 2.10)]), reach_nm: 10.0 }
-}
-
-test "a substrate and an incident medium both reach to the very end" {
-  (incident_medium, substrate) = each((air, glass), (glass, air))
-  expect Design { ..bare(green_to_red()), incident_medium, substrate }.reflects(505.2, 13.2312)
-}
-
-test "a layer at the very end of its reach gets a spectrum, a report and an estimate" {
-  var design = single_layer(100.0, 1.0)
-  design.materials[fluoride] = green_to_red()
-  expect design.reflects(505.2, 9.5682)
-
-  requirement = at_most(0.15, [505.2])
-  report = assess(design, [requirement])
-  worst = report.verdicts[0].worst
-  expect report.has_enough_margin
-  expect worst.variation == :thinner(:layer(0)) and worst.reflectance.is_near(0.101175, 5e-7)
-  expect estimate_yield(design, [requirement], even(100)).yield == 1.0
-}
-
-test "two errors that just fit their layer get an estimate" {
-  design = single_layer(3.3, 1.1, ThicknessError { nm: 2.2 })
-  expect design.reflects(550.0, 3.9932)
-
-  plan = Plan { ..even(1000), spread: each(Spread.all) }
-  found = estimate_yield(design, [at_most(0.05, [550.0])], plan)
-  expect found.yield == 1.0 and found.has_enough_margin
-  for number in 0..plan.batches {
-    expect batch_thicknesses(design, plan.batch(number))[0] >= 0.0
-  }
-}
-
-// A layer of 3 nm, with this one error.
-fn thin_layer_with(source: Source, error: ThicknessError) -> Design {
-  var design = on_glass([layer(fluoride, 3.0)])
-  match source {
-    :layer(at) => design.layers[at].error = error
-    :material(at) => design.materials[at].shared_error = error
-  }
-
-  design
-}
-
-test "every call accepts one error that just fits its layer" {
-  source = each(Source.layer(0), Source.material(fluoride))
-  design = thin_layer_with(source, ThicknessError { nm: 0.6, fraction: 0.8 })
-  dim = at_most(0.05, [550.0])
-
-  report = assess(design, [dim])
-  worst = report.verdicts[0].worst
-  expect report.has_enough_margin
-  expect worst.variation == :thinner(source) and worst.reflectance.is_near(0.04, 1e-15)
-  expect worst.variation.thicknesses_nm(design) == [0.0]
-
-  expect spectrum(design, dim.light) succeeds
-  expect estimate_yield(design, [dim], even(1000)).yield == 1.0
-  expect batch_thicknesses(design, even(1).batch(0)) succeeds
-}
-
-test "two errors that are slightly too large together get a report, but no batches" {
-  design = single_layer(3.3, 1.1, ThicknessError { nm: 2.200001 })
-  dim = at_most(0.05, [550.0])
-  expect assess(design, [dim]).has_enough_margin
-  expect estimate_yield(design, [dim], even(1)) fails :combined_errors_exceed_thickness(0)
-  expect batch_thicknesses(design, even(1).batch(0)) fails :combined_errors_exceed_thickness(0)
-}
-
-test "every call refuses one error that's slightly too large" {
-  source = each(Source.layer(0), Source.material(fluoride))
-  design = thin_layer_with(source, ThicknessError { nm: 0.600001, fraction: 0.8 })
-  dim = at_most(0.05, [550.0])
-  expect spectrum(design, dim.light) fails :error_exceeds_thickness(0)
-  expect assess(design, [dim]) fails :error_exceeds_thickness(0)
-  expect estimate_yield(design, [dim], even(1)) fails :error_exceeds_thickness(0)
-  expect batch_thicknesses(design, even(1).batch(0)) fails :error_exceeds_thickness(0)
 }

@@ -29,6 +29,12 @@ pub fn on_glass(take layers: List<Layer>) -> Design {
   Design { materials, incident_medium: air, substrate: glass, layers }
 }
 
+pub fn bare(take substrate: Material) -> Design {
+  var design = on_glass([])
+  design.materials[glass] = substrate
+  design
+}
+
 // One layer of fluoride, with an error of its own and a shared one. At 552 nm, 100 nm of it
 // reflects 1.41%. That's 1.48% at 10 nm more or less, and 1.66% at 20.
 pub fn single_layer(
