@@ -19,6 +19,12 @@ test "two coaters have the same luck, and another seed has other luck" (
     != batch_thicknesses(coarse, batch)
 }
 
+test "a saved seed keeps its batches" {
+  design = single_layer(100.0, 5.0, ThicknessError { nm: 2.0 })
+  (spread, nm) = each((Spread.even, 98.724983656), (Spread.bell, 100.000727606))
+  expect batch_thicknesses(design, Batch { number: 42, seed: -1, spread })[0].is_near(nm, 5e-10)
+}
+
 test "a batch's thicknesses are refused for errors that only fit one at a time, a bad design or a bad number" {
   batch = Batch { number: 0, seed: 1, spread: :even }
   shared = ThicknessError { nm: 5.0 }

@@ -4,9 +4,14 @@ import ../coating { assess, batch_thicknesses, estimate_yield, spectrum }
 import ../src/batch { Batch, Plan, Rerun, Spread }
 import ../src/design { Design, Layer, ThicknessError }
 import ../src/estimate { Estimate }
+import ../src/light { Light }
 import ../src/requirement { Requirement }
-import ../src/samples { at_most, even, fluoride, head_on, layer, on_glass, single_layer, titania }
+import ../src/samples {
+  air, at_most, even, fluoride, glass, head_on, layer, on_glass, single_layer, titania,
+}
 import ../src/variation { Source, Variation }
+import ../src/verdict { Status }
+import ./helpers { reflects }
 
 fn Estimate.saved(self) -> List<(Source, Int)> {
   @savings.map(saving => (saving.source, saving.saved_batches))
@@ -90,6 +95,18 @@ test "a batch is good exactly when its graph is 1e-9 inside the limit, to the la
   }
 }
 
+test "total reflection is right on a limit of 100%, so no batch is good" {
+  var prism = Design { ..single_layer(100.0, 3.0), incident_medium: glass, substrate: air }
+  prism.materials[glass].index = :constant(1.52)
+  light = Light { ..head_on([550.0]), angles_deg: [45.0] }
+
+  all = estimate_yield(prism, [Requirement { light, min_reflectance: 1.0 }], even(100))
+  expect (all.yield, all.verdicts[0].status) == (0.0, :too_little_margin)
+
+  nearly = estimate_yield(prism, [Requirement { light, min_reflectance: 0.999999 }], even(100))
+  expect (nearly.yield, nearly.verdicts[0].status) == (1.0, :enough_margin)
+}
+
 test "an estimate repeats, and one more batch leaves the others as they were" {
   design = single_layer(100.0, 5.0, ThicknessError { fraction: 0.05 })
   plan = Plan { ..even(1000), seed: each(0..12) }
@@ -145,6 +162,21 @@ test "a rerun that fails leaves too little margin, though every batch is good" {
     expect (verdict.status, verdict.failed_batches) == (:too_little_margin, 0)
     expect verdict.worst.variation is :rerun(_)
   }
+}
+
+// A failure that an estimate doesn't see.
+
+test "an estimate isn't a worst case, least of all with the bell spread" {
+  thin = Layer { ..layer(fluoride, 25.0), error: ThicknessError { nm: 2.0 } }
+  (spread, good_batches, status) =
+    each((Spread.bell, 2000, Status.enough_margin), (Spread.even, 1998, Status.too_little_margin))
+  plan = Plan { batches: 2000, seed: 1, spread }
+  found = estimate_yield(on_glass(List.filled(4, thin)), [at_most(0.01435)], plan)
+  expect (found.good_batches, found.verdicts[0].status) == (good_batches, status)
+  expect found.has_enough_margin == (spread == :bell)
+
+  // Each error is within its range, and together they fail.
+  expect reflects(on_glass(List.filled(4, layer(fluoride, 27.0))), 552.0, 1.4528)
 }
 
 // Ties.

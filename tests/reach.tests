@@ -3,13 +3,13 @@
 import ../coating { assess, batch_thicknesses, estimate_yield, spectrum }
 import ../src/batch { Plan }
 import ../src/design { Design, Material }
-import ../src/problem { MissingIndex, Problem }
+import ../src/problem { MissingIndex }
 import ../src/requirement { Requirement }
 import ../src/samples {
   air, at_most, bare, even, fluoride, glass, head_on, layer, measured, on_glass, single_layer,
   titania,
 }
-import ./helpers { reflects }
+import ./helpers { no_index, reflects }
 
 fn tantala(reach_nm: F64) -> Material {
   Material { index: measured([(400.0, 2.21), (550.0, 2.12), (700.0, 2.09)]), reach_nm }
@@ -33,10 +33,6 @@ fn coated_crown() -> Design {
   design
 }
 
-fn no_index(material: Int, wavelength_nm: F64) -> Problem {
-  :missing_index(MissingIndex { material, wavelength_nm })
-}
-
 // Within a reach.
 
 test "a reach changes nothing from the first measurement to the last" {
@@ -57,6 +53,14 @@ test "a material reaches past both ends of its measurements" {
   design = bare(tantala(reach_nm: 20.0))
   expect design.index_of(glass, nm).is_near(index, 1e-15)
   expect reflects(design, nm, percent)
+}
+
+test "two close points set the slope that's continued" {
+  close = measured([(400.0, 1.531), (699.9, 1.514), (700.0, 1.513)])
+  expect reflects(bare(Material { index: close, reach_nm: 10.0 }), 710.0, 2.9294)
+
+  apart = measured([(400.0, 1.531), (700.0, 1.513)])
+  expect reflects(bare(Material { index: apart, reach_nm: 10.0 }), 710.0, 4.1595)
 }
 
 test "one laser line keeps its index on both sides" {
@@ -141,6 +145,14 @@ test "a wavelength just past a reach is refused, and a reach of 0 continues noth
 
   design = bare(Material { index: measured([(point_nm, 1.5)]), reach_nm })
   expect spectrum(design, head_on([nm])) fails problem and problem == no_index(glass, nm)
+}
+
+test "a continued index gets no allowance for rounding" {
+  design = bare(Material { index: measured([(400.0, 0.3), (410.0, 0.5)]), reach_nm: 10.0 })
+  expect reflects(design, 391.0, 61.7347)
+
+  // Here the line is at 0.1, which rounds to just under it.
+  expect spectrum(design, head_on([390.0])) fails problem and problem == no_index(glass, 390.0)
 }
 
 test "an index that's continued below zero gets no verdict, and spoils no other wavelength" {

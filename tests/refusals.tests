@@ -2,11 +2,12 @@
 // overflow each have a file of their own.
 
 import ../coating { assess, describe, estimate_yield, spectrum }
-import ../src/design { ThicknessError }
+import ../src/design { Material, ThicknessError }
 import ../src/light { Light }
 import ../src/problem { Overflow, Problem }
 import ../src/requirement { Requirement }
-import ../src/samples { at_most, even, head_on, on_glass, single_layer }
+import ../src/samples { at_most, even, fluoride, glass, head_on, measured, on_glass, single_layer }
+import ./helpers { no_index }
 
 test "impossible light is refused" {
   wavelength = each(0.0, -550.0, F64.nan(), F64.infinity())
@@ -39,6 +40,31 @@ test "an estimate refuses a bad count, and what a report refuses" {
   expect estimate_yield(design, [at_most(0.05)], plan) fails :bad_batch_count(_)
   expect estimate_yield(design, [], plan) fails :no_requirements
   expect estimate_yield(design, [at_most(0.05), at_most(5.0)], plan) fails :bad_limits(1)
+}
+
+test "of several faults, each is named once those before it are mended" {
+  var design = single_layer(10.0, 6.0, ThicknessError { nm: 5.0 })
+  design.materials[glass] = Material {
+    index: measured([(400.0, 1.5), (700.0, 1.5)]),
+    reach_nm: -1.0,
+  }
+
+  var requirements = [at_most(0.05, [800.0]), at_most(5.0, [550.0])]
+  expect estimate_yield(design, requirements, even(0)) fails :bad_reach(1)
+
+  design.materials[glass].reach_nm = 0.0
+  expect estimate_yield(design, requirements, even(0)) fails :bad_limits(1)
+
+  requirements[1].max_reflectance = 0.05
+  expect estimate_yield(design, requirements, even(0)) fails problem
+    and problem == no_index(glass, 800.0)
+
+  requirements[0].light = head_on([550.0])
+  expect estimate_yield(design, requirements, even(0)) fails :combined_errors_exceed_thickness(0)
+
+  design.materials[fluoride].shared_error.nm = 4.0
+  expect estimate_yield(design, requirements, even(0)) fails :bad_batch_count(0)
+  expect estimate_yield(design, requirements, even(1)).yield == 1.0
 }
 
 test "a refusal's words say where to look, and for what" {

@@ -1,8 +1,29 @@
 // A report's verdicts, and its ranking across requirements.
 
 import ../coating { assess, spectrum }
+import ../src/design { Design }
+import ../src/report { Report }
 import ../src/requirement { Requirement }
 import ../src/samples { air, at_most, fluoride, glass, head_on, layer, on_glass, titania }
+import ../src/sensitivity { Sensitivity }
+import ../src/variation { Source }
+
+// On a substrate of 1.52 are 110 ± 5 nm of index 1.38, and 150 ± 2 nm of index 2.1.
+fn two_layers() -> Design {
+  var design = on_glass([layer(fluoride, 110.0), layer(titania, 150.0)])
+  design.materials[glass].index = :constant(1.52)
+  design.materials[titania].index = :constant(2.1)
+  design.layers[0].error.nm = 5.0
+  design.layers[1].error.nm = 2.0
+  design
+}
+
+// The two errors that are ranked first, each with its requirement and its share as a percentage.
+fn Report.top_two(self) -> List<(Source, Int, Text)> {
+  @ranking[..2].map(risk => (risk.sensitivity.source, risk.requirement, risk.sensitivity.percent()))
+}
+
+fn Sensitivity.percent(self) -> Text { (100.0 * @share_of_margin).to_fixed(2) }
 
 test "each requirement gets its own verdict, and any one of them can sink the design" {
   loose = at_most(0.05, [500.0])
@@ -58,6 +79,23 @@ test "an unseen layer has no share to speak of, however near a limit is" (
       expect report.ranking[0].sensitivity.share_of_margin < 1e-6
     }
   }
+}
+
+test "splitting a requirement can change which error is first" {
+  whole = assess(two_layers(), [at_most(0.015, [532.0, 633.0])])
+  expect whole.top_two() == [(:layer(1), 0, "23.32"), (:layer(0), 0, "8.27")]
+
+  split = assess(two_layers(), [at_most(0.015, [532.0]), at_most(0.015, [633.0])])
+  expect split.top_two() == [(:layer(0), 0, "50.49"), (:layer(1), 1, "23.32")]
+}
+
+test "a requirement that fails as designed takes over the ranking" {
+  report = assess(two_layers(), [at_most(0.008, [532.0]), at_most(0.0125, [633.0])])
+  expect report.verdicts.map(verdict => verdict.status) == [:too_little_margin, :fails_as_designed]
+  expect report.top_two() == [(:layer(1), 1, "Infinity"), (:layer(0), 1, "Infinity")]
+
+  hidden = report.verdicts[0].sensitivities[0]
+  expect (hidden.source, hidden.percent()) == (:layer(0), "236.79")
 }
 
 test "errors that tie overall keep the design's order, and name the first requirement" {
