@@ -68,13 +68,9 @@ template <class Call> void fail_each_allocation(Call call) {
 }
 
 template <class Call> void check_is_refused(Call call) {
-  try {
-    call();
-    CHECK(false);
-  } catch (const coating::Refused& refused) {
-    CHECK(refused.problem.kind == coating_Problem_bad_angle);
-    CHECK(coating::describe(refused.problem) == refused.what());
-  }
+  const auto refused = check_throws<coating::Refused>(call);
+  CHECK(refused.problem.kind == coating_Problem_bad_angle);
+  CHECK(coating::describe(refused.problem) == refused.what());
 }
 
 void a_million_batches_need_no_more_memory_than_ten(coating_Design design, coating_Light light) {

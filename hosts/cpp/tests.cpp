@@ -13,6 +13,7 @@ namespace {
 
 using coating::items;
 using coating::lend;
+using coating::Refused;
 
 bool is_near(double a, double b) { return std::abs(a - b) <= 1e-11; }
 
@@ -482,11 +483,7 @@ void a_result_outlives_its_thread_and_a_later_call_that_stops() {
   coating::Owned<coating_Report> report;
   std::jthread([&] {
     report = coating::assess(job.design(), requirements);
-    try {
-      coating::describe({.kind = 99, .bad_index = 0});
-      CHECK(false);
-    } catch (const std::runtime_error&) {
-    }
+    check_throws<std::runtime_error>([&] { coating::describe({.kind = 99, .bad_index = 0}); });
   }).join();
 
   check_verdict(report->verdicts.data[0], job, requirements[0]);
@@ -498,27 +495,19 @@ void a_refusal_is_an_exception_that_says_why() {
   job.materials[1].index = {.kind = coating_Dispersion_measured, .measured = lend(visible)};
   job.band.wavelengths = {550, 1064};
 
-  try {
-    coating::spectrum(job.design(), job.light());
-    CHECK(false);
-  } catch (const coating::Refused& refused) {
-    CHECK(refused.problem.kind == coating_Problem_missing_index);
-    CHECK(refused.problem.missing_index.material == 1);
-    CHECK(std::string(refused.what()) == "materials[1] has no index at 1064 nm");
-  }
+  const auto refused = check_throws<Refused>([&] { coating::spectrum(job.design(), job.light()); });
+  CHECK(refused.problem.kind == coating_Problem_missing_index);
+  CHECK(refused.problem.missing_index.material == 1);
+  CHECK(std::string(refused.what()) == "materials[1] has no index at 1064 nm");
 }
 
 void a_bad_reach_is_refused_though_its_material_is_constant_and_unused() {
   Job job(0, 0, 1, 1);
   job.materials[4].reach_nm = NAN;
 
-  try {
-    coating::spectrum(job.design(), job.light());
-    CHECK(false);
-  } catch (const coating::Refused& refused) {
-    CHECK(refused.problem.kind == coating_Problem_bad_reach && refused.problem.bad_reach == 4);
-    CHECK(std::string(refused.what()) == "materials[4] needs a finite reach that isn't negative");
-  }
+  const auto refused = check_throws<Refused>([&] { coating::spectrum(job.design(), job.light()); });
+  CHECK(refused.problem.kind == coating_Problem_bad_reach && refused.problem.bad_reach == 4);
+  CHECK(std::string(refused.what()) == "materials[4] needs a finite reach that isn't negative");
 }
 
 void one_bad_requirement_refuses_the_whole_report() {
@@ -526,12 +515,8 @@ void one_bad_requirement_refuses_the_whole_report() {
   const Band sideways = {{550}, {0, 90}, coating_Polarization_s};
   const coating_Requirement requirements[] = {{job.light(), 0, 0.5}, {sideways.light(), 0, 0.5}};
 
-  try {
-    coating::assess(job.design(), requirements);
-    CHECK(false);
-  } catch (const coating::Refused& refused) {
-    CHECK(refused.problem.kind == coating_Problem_bad_angle && refused.problem.bad_angle == 90);
-  }
+  const auto refused = check_throws<Refused>([&] { coating::assess(job.design(), requirements); });
+  CHECK(refused.problem.kind == coating_Problem_bad_angle && refused.problem.bad_angle == 90);
 }
 
 // Without its `kind`, an index is a constant, made of the bits of the measurements' address.
@@ -542,13 +527,9 @@ void measurements_without_their_kind_are_refused() {
   job.band = {{550}, {45}, coating_Polarization_s};
   const coating_Requirement mirror[] = {{job.light(), 0.99, 1}};
 
-  try {
-    CHECK(!coating::assess(job.design(), mirror)->has_enough_margin);
-    CHECK(false);
-  } catch (const coating::Refused& refused) {
-    CHECK(refused.problem.kind == coating_Problem_bad_index);
-    CHECK(refused.problem.bad_index == job.substrate);
-  }
+  const auto refused = check_throws<Refused>([&] { coating::assess(job.design(), mirror); });
+  CHECK(refused.problem.kind == coating_Problem_bad_index);
+  CHECK(refused.problem.bad_index == job.substrate);
 }
 
 void an_unknown_kind_of_index_does_not_abort() {
@@ -556,53 +537,37 @@ void an_unknown_kind_of_index_does_not_abort() {
   const coating_Requirement requirements[] = {{job.light(), 0, 0.5}};
   job.materials[4].index.kind = 7;
 
-  try {
-    coating::assess(job.design(), requirements);
-    CHECK(false);
-  } catch (const std::runtime_error&) {
-    job.materials[4].index.kind = coating_Dispersion_constant;
-    CHECK(coating::assess(job.design(), requirements)->verdicts.size == 1);
-  }
+  check_throws<std::runtime_error>([&] { coating::assess(job.design(), requirements); });
+  job.materials[4].index.kind = coating_Dispersion_constant;
+  CHECK(coating::assess(job.design(), requirements)->verdicts.size == 1);
 }
 
 void an_unknown_polarization_does_not_abort() {
   Job job(0, 1, 1, 1);
   job.band.polarization = 7;
 
-  try {
-    coating::spectrum(job.design(), job.light());
-    CHECK(false);
-  } catch (const std::runtime_error&) {
-    job.band.polarization = coating_Polarization_s;
-    CHECK(coating::spectrum(job.design(), job.light())->size == 1);
-  }
+  check_throws<std::runtime_error>([&] { coating::spectrum(job.design(), job.light()); });
+  job.band.polarization = coating_Polarization_s;
+  CHECK(coating::spectrum(job.design(), job.light())->size == 1);
 }
 
 void an_unknown_spread_does_not_abort() {
   const Job job(0, 1, 1, 1);
   const coating_Requirement requirements[] = {{job.light(), 0, 0.5}};
 
-  try {
+  check_throws<std::runtime_error>([&] {
     coating::estimate_yield(job.design(), requirements, {.batches = 1, .seed = 0, .spread = 7});
-    CHECK(false);
-  } catch (const std::runtime_error&) {
-  }
+  });
 
-  try {
+  check_throws<std::runtime_error>([&] {
     coating::batch_thicknesses(job.design(), {.number = 0, .seed = 0, .spread = 7});
-    CHECK(false);
-  } catch (const std::runtime_error&) {
-  }
+  });
 }
 
 void an_unknown_kind_of_problem_does_not_abort() {
-  try {
-    coating::describe({.kind = 99, .bad_index = 0});
-    CHECK(false);
-  } catch (const std::runtime_error&) {
-    const coating_Problem known = {.kind = coating_Problem_no_requirements, .bad_index = 0};
-    CHECK(coating::describe(known) == "there are no requirements");
-  }
+  check_throws<std::runtime_error>([&] { coating::describe({.kind = 99, .bad_index = 0}); });
+  const coating_Problem known = {.kind = coating_Problem_no_requirements, .bad_index = 0};
+  CHECK(coating::describe(known) == "there are no requirements");
 }
 
 }  // namespace
