@@ -4,8 +4,11 @@
 
 #include <algorithm>
 #include <complex>
+#include <map>
 #include <numbers>
+#include <set>
 
+#include "check.hpp"
 #include "coating.hpp"
 
 namespace reference {
@@ -70,6 +73,26 @@ inline double reflectance(const coating_Design& design, coating_Ray ray) {
   return double(std::norm(echo));
 }
 
+// An error in a form that can be compared and sorted.
+using SourceKey = std::pair<int, int64_t>;
+
+inline SourceKey key_of(coating_Source source) {
+  return {source.kind, source.kind == coating_Source_layer ? source.layer : source.material};
+}
+
+// Returns the design's errors, in the order that settles ties.
+inline std::vector<coating_Source> errors_of(const coating_Design& design) {
+  std::vector<coating_Source> errors;
+  std::set<int64_t> deposited;
+  for (const auto& layer : coating::items(design.layers)) {
+    errors.push_back({.kind = coating_Source_layer, .layer = int64_t(errors.size())});
+    deposited.insert(layer.material);
+  }
+
+  for (int64_t at : deposited) errors.push_back({.kind = coating_Source_material, .material = at});
+  return errors;
+}
+
 // Returns the layers with one error applied. The sign is -1 for thinner and 1 for thicker.
 inline std::vector<coating_Layer> varied(const coating_Design& design, coating_Source source,
                                          int sign) {
@@ -128,6 +151,29 @@ inline std::vector<coating_Layer> deposited(const coating_Design& design, coatin
   return layers;
 }
 
+// Returns the layers as they are in this variation.
+inline std::vector<coating_Layer> layers_of(const coating_Design& design,
+                                            coating_Variation variation) {
+  auto errors = errors_of(design);
+  switch (variation.kind) {
+    case coating_Variation_thinner: return varied(design, variation.thinner, -1);
+    case coating_Variation_thicker: return varied(design, variation.thicker, 1);
+    case coating_Variation_batch: return deposited(design, variation.batch, errors);
+    case coating_Variation_rerun: {
+      const SourceKey without = key_of(variation.rerun.without);
+      CHECK(std::erase_if(errors, [&](auto error) { return key_of(error) == without; }) == 1);
+      return deposited(design, variation.rerun.batch, errors);
+    }
+    default: return {design.layers.data, design.layers.data + design.layers.size};
+  }
+}
+
+// The result borrows the layers.
+inline coating_Design with_layers(coating_Design design, const std::vector<coating_Layer>& layers) {
+  design.layers = coating::lend(layers);
+  return design;
+}
+
 inline double margin(const coating_Requirement& requirement, double reflectance) {
   const double low = requirement.min_reflectance, high = requirement.max_reflectance;
   return std::min(low > 0 ? reflectance - low : INFINITY, high < 1 ? high - reflectance : INFINITY);
@@ -144,5 +190,40 @@ inline double least_margin(const coating_Design& design, const coating_Requireme
 
   return least;
 }
+
+// What an estimate should find, by working out every batch and rerun from scratch. It has to be
+// hidden, as the types in coating.h are.
+struct [[gnu::visibility("hidden")]] Recount {
+  int64_t good = 0;
+  std::map<SourceKey, int64_t> good_without;
+  std::vector<int64_t> failed;
+  std::vector<double> least_margins;
+
+  Recount(const coating_Design& design, const std::vector<coating_Requirement>& requirements,
+          coating_Plan plan)
+      : failed(requirements.size()), least_margins(requirements.size(), INFINITY) {
+    auto is_good = [&](coating_Variation variation) {
+      const auto layers = layers_of(design, variation);
+      bool meets_all = true;
+      for (size_t at = 0; at < requirements.size(); at++) {
+        const double margin = least_margin(with_layers(design, layers), requirements[at]);
+        least_margins[at] = std::min(least_margins[at], margin);
+        failed[at] += margin < 1e-9 && variation.kind == coating_Variation_batch;
+        meets_all &= margin >= 1e-9;
+      }
+
+      return meets_all;
+    };
+
+    for (int64_t number = 0; number < plan.batches; number++) {
+      const coating_Batch batch = {number, plan.seed, plan.spread};
+      good += is_good({.kind = coating_Variation_batch, .batch = batch});
+      for (coating_Source error : errors_of(design)) {
+        good_without[key_of(error)] +=
+            is_good({.kind = coating_Variation_rerun, .rerun = {batch, error}});
+      }
+    }
+  }
+};
 
 }  // namespace reference

@@ -14,6 +14,9 @@ namespace {
 using coating::items;
 using coating::lend;
 using coating::Refused;
+using reference::key_of;
+using reference::SourceKey;
+using reference::with_layers;
 
 bool is_near(double a, double b) { return std::abs(a - b) <= 1e-11; }
 
@@ -100,10 +103,8 @@ struct Job {
     }
   }
 
-  coating_Design design() const { return design(layers); }
-
-  coating_Design design(const std::vector<coating_Layer>& stack) const {
-    return {lend(materials), incident_medium, substrate, lend(stack)};
+  coating_Design design() const {
+    return {lend(materials), incident_medium, substrate, lend(layers)};
   }
 
   coating_Light light() const { return band.light(); }
@@ -134,12 +135,6 @@ void spectra_match_the_reference() {
     job.mix_materials();
     check_spectrum(job);
   }
-}
-
-using SourceKey = std::pair<int, int64_t>;
-
-SourceKey key_of(coating_Source source) {
-  return {source.kind, source.kind == coating_Source_layer ? source.layer : source.material};
 }
 
 // Returns the design's least margin by the reference, which the sample has to have found.
@@ -262,68 +257,6 @@ void reports_on_measured_materials_in_several_bands_match_the_reference() {
   CHECK(statuses.size() == 3 && passes > 0);
 }
 
-// Returns the design's errors, in the order that settles ties.
-std::vector<coating_Source> errors_of(const Job& job) {
-  std::vector<coating_Source> errors;
-  std::set<int64_t> deposited;
-  for (const auto& layer : job.layers) {
-    errors.push_back({.kind = coating_Source_layer, .layer = int64_t(errors.size())});
-    deposited.insert(layer.material);
-  }
-
-  for (int64_t at : deposited) errors.push_back({.kind = coating_Source_material, .material = at});
-  return errors;
-}
-
-std::vector<coating_Layer> layers_of(const Job& job, coating_Variation variation) {
-  auto errors = errors_of(job);
-  switch (variation.kind) {
-    case coating_Variation_thinner: return reference::varied(job.design(), variation.thinner, -1);
-    case coating_Variation_thicker: return reference::varied(job.design(), variation.thicker, 1);
-    case coating_Variation_batch:
-      return reference::deposited(job.design(), variation.batch, errors);
-    case coating_Variation_rerun: {
-      const SourceKey without = key_of(variation.rerun.without);
-      CHECK(std::erase_if(errors, [&](auto error) { return key_of(error) == without; }) == 1);
-      return reference::deposited(job.design(), variation.rerun.batch, errors);
-    }
-    default: return job.layers;
-  }
-}
-
-// What the reference finds by working out every batch and rerun from scratch.
-struct Recount {
-  int64_t good = 0;
-  std::map<SourceKey, int64_t> good_without;
-  std::vector<int64_t> failed;
-  std::vector<double> least_margins;
-
-  Recount(const Job& job, const std::vector<coating_Requirement>& requirements, coating_Plan plan)
-      : failed(requirements.size()), least_margins(requirements.size(), INFINITY) {
-    auto is_good = [&](coating_Variation variation) {
-      const auto layers = layers_of(job, variation);
-      bool meets_all = true;
-      for (size_t at = 0; at < requirements.size(); at++) {
-        const double margin = reference::least_margin(job.design(layers), requirements[at]);
-        least_margins[at] = std::min(least_margins[at], margin);
-        failed[at] += margin < 1e-9 && variation.kind == coating_Variation_batch;
-        meets_all &= margin >= 1e-9;
-      }
-
-      return meets_all;
-    };
-
-    for (int64_t number = 0; number < plan.batches; number++) {
-      const coating_Batch batch = {number, plan.seed, plan.spread};
-      good += is_good({.kind = coating_Variation_batch, .batch = batch});
-      for (coating_Source error : errors_of(job)) {
-        good_without[key_of(error)] +=
-            is_good({.kind = coating_Variation_rerun, .rerun = {batch, error}});
-      }
-    }
-  }
-};
-
 // Returns the statuses that came up, of limits near the design's worst sample and the report's.
 std::set<coating_Status> check_estimate(const Job& job, const Band& bright, coating_Plan plan) {
   const coating_Requirement darkest[] = {{job.light(), 0, 0}}, brightest = {bright.light(), 1, 1};
@@ -336,7 +269,7 @@ std::set<coating_Status> check_estimate(const Job& job, const Band& bright, coat
 
   const auto report = coating::assess(job.design(), requirements);
   const auto estimate = coating::estimate_yield(job.design(), requirements, plan);
-  const Recount recount(job, requirements, plan);
+  const reference::Recount recount(job.design(), requirements, plan);
   CHECK(estimate->good_batches == recount.good);
   CHECK(estimate->yield == double(recount.good) / plan.batches);
 
@@ -353,8 +286,9 @@ std::set<coating_Status> check_estimate(const Job& job, const Band& bright, coat
     const coating_Verdict& reported = report->verdicts.data[at];
     const double designed = reported.as_designed.margin;
     const double margin = std::min(reported.worst.margin, recount.least_margins[at]);
-    const auto layers = layers_of(job, verdict.worst.variation);
-    CHECK(is_near(check_is_worst(verdict.worst, job.design(layers), requirements[at]), margin));
+    const auto layers = reference::layers_of(job.design(), verdict.worst.variation);
+    const coating_Design varied = with_layers(job.design(), layers);
+    CHECK(is_near(check_is_worst(verdict.worst, varied, requirements[at]), margin));
     CHECK(verdict.failed_batches == recount.failed[at]);
     CHECK((verdict.status == coating_Status_enough_margin) == (margin >= 1e-9));
     CHECK((verdict.status == coating_Status_fails_as_designed) == (designed < 0));
@@ -438,8 +372,7 @@ void check_thousand_layers(const Job& job) {
 
   for (const auto& risk : items(report->ranking).first(20)) {
     const auto layers = reference::varied(job.design(), risk.sensitivity.source, 1);
-    coating_Design design = job.design();
-    design.layers = lend(layers);
+    const coating_Design design = with_layers(job.design(), layers);
     const coating_Sample& sample = risk.sensitivity.thicker;
     const double expected = reference::reflectance(design, sample.ray);
 
