@@ -36,6 +36,13 @@ test "each requirement gets its own verdict, and any one of them can sink the de
     == [(:enough_margin, 500.0), (:fails_as_designed, 600.0), (:enough_margin, 500.0)]
 }
 
+test "the two limits may be equal, even at 0 or 1" {
+  (limit, margin) = each((0.0, -0.04), (1.0, -0.96))
+  requirement = Requirement { ..at_most(limit), min_reflectance: limit }
+  verdict = assess(on_glass([]), [requirement]).verdicts[0]
+  expect verdict.status == :fails_as_designed and verdict.worst.margin.is_near(margin, 1e-15)
+}
+
 test "a layer that the light can't see doesn't outrank the one that spoils the batch" {
   // The fluoride is a half wave at 552 nm, where it fails as designed and its error only helps.
   var design = on_glass([layer(fluoride, 200.0), layer(glass, F64(each(90..110)))])

@@ -73,6 +73,17 @@ inline double reflectance(const coating_Design& design, coating_Ray ray) {
   return double(std::norm(echo));
 }
 
+inline std::vector<double> reflectances(const coating_Design& design, const coating_Light& light) {
+  std::vector<double> found;
+  for (double wavelength : coating::items(light.wavelengths_nm)) {
+    for (double angle : coating::items(light.angles_deg)) {
+      found.push_back(reflectance(design, {wavelength, angle, light.polarization}));
+    }
+  }
+
+  return found;
+}
+
 // An error in a form that can be compared and sorted.
 using SourceKey = std::pair<int, int64_t>;
 
@@ -181,11 +192,8 @@ inline double margin(const coating_Requirement& requirement, double reflectance)
 
 inline double least_margin(const coating_Design& design, const coating_Requirement& requirement) {
   double least = INFINITY;
-  for (double wavelength : coating::items(requirement.light.wavelengths_nm)) {
-    for (double angle : coating::items(requirement.light.angles_deg)) {
-      const coating_Ray ray = {wavelength, angle, requirement.light.polarization};
-      least = std::min(least, margin(requirement, reflectance(design, ray)));
-    }
+  for (double reflected : reflectances(design, requirement.light)) {
+    least = std::min(least, margin(requirement, reflected));
   }
 
   return least;

@@ -190,17 +190,43 @@ std::map<SourceKey, double> check_verdict(const coating_Verdict& verdict, const 
   return shares;
 }
 
+double most_reflected(const coating_Design& design, const Band& band) {
+  return std::ranges::max(reference::reflectances(design, band.light()));
+}
+
+// The same, over the design and each of its errors at both ends, as a report tests them.
+double most_reflected_with_one_error(const coating_Design& design, const Band& band) {
+  double most = most_reflected(design, band);
+  for (coating_Source error : reference::errors_of(design)) {
+    for (int sign : {-1, 1}) {
+      const auto layers = reference::varied(design, error, sign);
+      most = std::max(most, most_reflected(with_layers(design, layers), band));
+    }
+  }
+
+  return most;
+}
+
+// The limit stays under 1 even where all the light is reflected, since 0 to 1 would be refused.
+coating_Requirement at_most(double limit, const Band& band) {
+  return {band.light(), 0, std::min(limit, 0.999)};
+}
+
+// A lower limit that's a fifth under the least that the design reflects.
+coating_Requirement nearly_as_bright(const coating_Design& design, const Band& band) {
+  const double least = std::ranges::min(reference::reflectances(design, band.light()));
+
+  // Two media of one material reflect nothing but rounding, and 0 to 1 would be refused.
+  return {band.light(), least > 1e-16 ? least * 0.8 : 0.01, 1};
+}
+
 // Returns the statuses that came up, of an upper limit, a lower limit and a pair of limits.
 std::set<coating_Status> check_report(const Job& job, const Band& dark, const Band& bright,
                                       const Band& gray) {
   // The first two limits are just clear of the design, where the errors decide the verdict.
-  const coating_Requirement darkest = {dark.light(), 0, 0}, brightest = {bright.light(), 1, 1};
-  const double most = -reference::least_margin(job.design(), darkest);
-  const double least = 1 + reference::least_margin(job.design(), brightest);
   const std::vector<coating_Requirement> requirements = {
-      {dark.light(), 0, std::min(most + 0.01, 0.999)},
-      // Two media of one material reflect nothing, and limits of 0 to 1 would be refused.
-      {bright.light(), least > 0 ? least * 0.8 : 0.01, 1},
+      at_most(most_reflected(job.design(), dark) + 0.01, dark),
+      nearly_as_bright(job.design(), bright),
       {gray.light(), 0.02, 0.6},
   };
 
@@ -257,14 +283,12 @@ void reports_on_measured_materials_in_several_bands_match_the_reference() {
   CHECK(statuses.size() == 3 && passes > 0);
 }
 
-// Returns the statuses that came up, of limits near the design's worst sample and the report's.
+// Returns the statuses that came up, of an upper limit and a lower one.
 std::set<coating_Status> check_estimate(const Job& job, const Band& bright, coating_Plan plan) {
-  const coating_Requirement darkest[] = {{job.light(), 0, 0}}, brightest = {bright.light(), 1, 1};
-  const double most = coating::assess(job.design(), darkest)->verdicts.data[0].worst.reflectance;
-  const double least = 1 + reference::least_margin(job.design(), brightest);
+  // The first limit is just clear of the report's variations, where the batches decide the verdict.
   const std::vector<coating_Requirement> requirements = {
-      {job.light(), 0, std::min(most + 1e-6, 0.999)},
-      {bright.light(), least > 0 ? least * 0.8 : 0.01, 1},
+      at_most(most_reflected_with_one_error(job.design(), job.band) + 1e-6, job.band),
+      nearly_as_bright(job.design(), bright),
   };
 
   const auto report = coating::assess(job.design(), requirements);
@@ -300,6 +324,13 @@ std::set<coating_Status> check_estimate(const Job& job, const Band& bright, coat
   return statuses;
 }
 
+// The seed chooses the estimate's plan.
+void check_every_call(const Job& job, const Band& bright, unsigned seed) {
+  check_spectrum(job);
+  check_report(job, job.band, bright, job.band);
+  check_estimate(job, bright, {1 + seed % 5, seed, coating_Spread(seed % 2)});
+}
+
 void estimates_match_the_reference() {
   std::set<coating_Status> statuses;
   for (unsigned seed = 0; seed < 200; seed++) {
@@ -316,10 +347,7 @@ void continued_indexes_match_the_reference_in_every_call() {
   for (unsigned seed = 0; seed < 200; seed++) {
     Job job(seed, seed % 9, 4, 2);
     job.measure_narrowly();
-    const Band bright = Band::draw(job.random, 2, 1);
-    check_spectrum(job);
-    check_report(job, job.band, bright, job.band);
-    check_estimate(job, bright, {1 + seed % 5, seed, coating_Spread(seed % 2)});
+    check_every_call(job, Band::draw(job.random, 2, 1), seed);
   }
 }
 
@@ -335,9 +363,7 @@ void the_very_ends_of_a_reach_match_the_reference_in_every_call() {
     job.materials[seed % 5].reach_nm = reach / 10.0;
     job.band.wavelengths = {(first - reach) / 10.0, (last + reach) / 10.0};
 
-    check_spectrum(job);
-    check_report(job, job.band, job.band, job.band);
-    check_estimate(job, job.band, {1 + seed % 5, seed, coating_Spread(seed % 2)});
+    check_every_call(job, job.band, seed);
   }
 }
 
@@ -358,9 +384,7 @@ void errors_that_just_fit_match_the_reference_in_every_call() {
     job.layers.push_back({int64_t(job.materials.size()), 0, {1e-9, 0}});
     job.materials.emplace_back().index.constant = 20;
 
-    check_spectrum(job);
-    check_report(job, job.band, job.band, job.band);
-    check_estimate(job, job.band, {1 + seed % 5, seed, coating_Spread(seed % 2)});
+    check_every_call(job, job.band, seed);
   }
 }
 
