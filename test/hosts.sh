@@ -9,11 +9,10 @@ compile() {
     -pthread -o "dist/$1"
 }
 
-compile memory_tests
-dist/memory_tests
-
-compile tests
-dist/tests
+for tests in memory_tests wrapper_tests reference_tests; do
+  compile "$tests"
+  "dist/$tests"
+done
 
 compile quote
 dist/quote >dist/quote.txt
