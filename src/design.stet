@@ -38,7 +38,8 @@ pub data Layer {
   error: ThicknessError = ThicknessError {},
 }
 
-// An error that's larger than its layer would call for a negative thickness.
+// An error may take the whole layer away. It may be `rounding_nm` larger still, so that one which
+// fits as typed isn't refused, and then it leaves a thickness of 0.
 fn Layer.can_lose(self, error_nm: F64) -> Bool { error_nm <= @thickness_nm + rounding_nm }
 
 pub data Design {

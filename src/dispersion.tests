@@ -13,7 +13,7 @@ test "measured points are kept exactly, and joined by straight lines" {
   expect titania().index_at(700.0, reach_nm: 0.0) == 2.0
 }
 
-test "nothing is guessed outside the measured range" {
+test "with no reach, nothing is guessed outside the measured range" {
   expect titania().index_at(each(399.999, 700.001, F64.nan()), reach_nm: 0.0) is none
 }
 

@@ -147,7 +147,8 @@ pub fn LitDesign.split(self, change: Change) -> Split fails Problem {
     mean.transmittance = mean.transmittance / 2.0 + split.transmittance / 2.0
   }
 
-  // Absurd input, such as an index of 1e200, overflows and gives a NaN.
+  // The formulas give NaN for an absurd size, such as a layer of 1e300 nm, and can at the center of
+  // a very sharp resonance.
   if not adds_up(mean) {
     fail :overflow(Overflow { wavelength_nm: @ray.wavelength_nm, angle_deg: @ray.angle_deg })
   }

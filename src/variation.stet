@@ -128,7 +128,7 @@ fn Variation.thickness_nm(self, design: Design, at: Int) -> F64 {
     }
   }
 
-  proof no_batch_is_negative(design, self, at)
+  proof no_batch_has_negative_thickness(design, self, at)
   (own, shared) = (Source.layer(at), Source.material(design.layers[at].material))
   shift = match self {
     :as_designed => 0.0
@@ -140,7 +140,8 @@ fn Variation.thickness_nm(self, design: Design, at: Int) -> F64 {
       + shared.error_nm(design, at) * rerun.setting(shared)
   }
 
-  // A layer that doesn't move keeps every bit of its thickness, even if that's -0.
+  // A trial finds the layers that moved with `==`, which can't tell -0 from 0. So a layer that
+  // doesn't move keeps even that sign, or a trial wouldn't have this thickness to the last bit.
   designed = design.layers[at].thickness_nm
   if shift == 0.0 or (designed == 0.0 and shift < 0.0) { return designed }
 

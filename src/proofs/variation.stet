@@ -18,7 +18,7 @@ pub proof fn change_gives_variation(
   prove identical(changed, films_of(design, variation, ray))
 }
 
-proof fn no_batch_is_negative(design: Design, variation: Variation, at: Int) {
+proof fn no_batch_has_negative_thickness(design: Design, variation: Variation, at: Int) {
   require 0 <= at < design.layers.size
 
   spec applies = design_makes_sense(design) and variation is :batch(_) | :rerun(_)
@@ -30,14 +30,14 @@ proof fn no_batch_is_negative(design: Design, variation: Variation, at: Int) {
   own = layer.error.nm_at(nm)
   shared = design.materials[layer.material].shared_error.nm_at(nm)
   match variation {
-    :batch(batch) => no_settings_are_negative(
+    :batch(batch) => no_settings_give_negative_thickness(
       nm,
       own,
       shared,
       batch.setting(:layer(at)),
       batch.setting(:material(layer.material)),
     )
-    :rerun(rerun) => no_settings_are_negative(
+    :rerun(rerun) => no_settings_give_negative_thickness(
       nm,
       own,
       shared,
@@ -48,7 +48,7 @@ proof fn no_batch_is_negative(design: Design, variation: Variation, at: Int) {
   }
 }
 
-proof fn no_settings_are_negative(
+proof fn no_settings_give_negative_thickness(
   nm: F64,
   own: F64,
   shared: F64,
