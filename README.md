@@ -162,7 +162,8 @@ layers at 100 samples take about 6 s. Memory doesn't grow with the number of bat
 
 ## How far to trust it
 
-**Proved,** by the claims in [coating.stet](coating.stet), of a spectrum and a report:
+**Proved,** by the claims in [coating.stet](coating.stet) and [its proofs](src/proofs/coating.stet),
+of a spectrum and a report:
 - A spectrum has one point for each wavelength and angle, in order. Its reflectance is the one that a
   report uses for the design with no errors, and its transmittance is from the same calculation.
 - Every layer and every deposited material is tested both too thin and too thick, at every sample.
@@ -203,7 +204,8 @@ And of a reach, with the claims in [dispersion.stet](src/dispersion.stet):
   from the only one. With a reach of 0, nothing is continued.
 - A spectrum, a report and an estimate all use the same index for a material at a wavelength.
 
-And of a job that's right at a limit, with the claims there and in [design.stet](src/design.stet).
+And of a job that's right at a limit, with the claims in the proofs of
+[a reach](src/proofs/dispersion.stet) and of [errors that fit](src/proofs/design.stet).
 These go by the decimals that you typed, for lengths up to 100,000 nm and fractions up to 1, with up
 to nine decimal places:
 - A reach includes both of its ends, and no wavelength that's 2e-9 nm or more past one. The index
