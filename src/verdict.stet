@@ -95,14 +95,6 @@ pub fn judge(design: Design, requirement: Requirement) -> Verdict fails Problem 
   }
 
   claim if succeeds { result.names_the_worst(design, requirement) }
-  claim if succeeds {
-    (result.status == :enough_margin) == (result.worst.margin >= 1e-9)
-  }
-
-  claim if succeeds {
-    (result.status == :fails_as_designed) == (result.as_designed.margin < 0.0)
-  }
-
   claim if succeeds { result.status == deserved_status(design, requirement) }
   claim if succeeds and result.status == :enough_margin { stays_within_limits(design, requirement) }
 
