@@ -9,8 +9,7 @@ part src/proofs/coating
 import ./src/batch { Batch, Plan }
 import ./src/design { Design, Material }
 import ./src/estimate {
-  Estimate, are_true_savings, count_failed, count_good, deserved_yield_status, has_most_saved_first,
-  is_worst_tried, no_trial_fails, try_batches,
+  Estimate, are_true_savings, count_failed, count_good, has_most_saved_first, try_batches,
 }
 import ./src/light { Light, LitDesign, Ray }
 import ./src/model { films_of, reflectance_of, seam_of, split_of, thickness_of }
@@ -25,7 +24,7 @@ import ./src/sense {
 }
 import ./src/sensitivity { is_ranked, is_ranked_overall }
 import ./src/variation { Baseline, Variation, change_gives_variation }
-import ./src/verdict { deserved_status, judge, stays_within_limits }
+import ./src/verdict { deserved_status, is_worst_in, judge, stays_within_limits }
 
 // The fractions of one ray's power that are reflected, and that enter the substrate.
 pub data Point { ray: Ray, reflectance: F64, transmittance: F64 }
@@ -101,7 +100,7 @@ export fn assess(design: Design, requirements: [Requirement]) -> Report fails Pr
   claim if succeeds {
     every at, verdict in result.verdicts {
       if result.has_enough_margin or verdict.status == :enough_margin {
-        stays_within_limits(design, requirements[at])
+        stays_within_limits(design, requirements[at], :report)
       }
     }
   }
@@ -109,7 +108,7 @@ export fn assess(design: Design, requirements: [Requirement]) -> Report fails Pr
   // Nor is a good design turned down.
   claim if succeeds {
     every at, verdict in result.verdicts {
-      verdict.status == deserved_status(design, requirements[at])
+      verdict.status == deserved_status(design, requirements[at], :report)
     }
   }
 
@@ -175,7 +174,7 @@ export fn estimate_yield(design: Design, requirements: [Requirement], plan: Plan
   claim if succeeds {
     result.verdicts.size == requirements.size and every at, verdict in result.verdicts {
       verdict.failed_batches == count_failed(design, requirements[at], plan, plan.batches)
-        and is_worst_tried(verdict.worst, design, requirements[at], plan, plan.batches)
+        and is_worst_in(verdict.worst, design, requirements[at], :estimate(plan))
     }
   }
 
@@ -183,7 +182,7 @@ export fn estimate_yield(design: Design, requirements: [Requirement], plan: Plan
   claim if succeeds {
     every at, verdict in result.verdicts {
       if result.has_enough_margin or verdict.status == :enough_margin {
-        no_trial_fails(design, requirements[at], plan)
+        stays_within_limits(design, requirements[at], :estimate(plan))
       }
     }
   }
@@ -191,7 +190,7 @@ export fn estimate_yield(design: Design, requirements: [Requirement], plan: Plan
   // Nor is a good design turned down.
   claim if succeeds {
     every at, verdict in result.verdicts {
-      verdict.status == deserved_yield_status(design, requirements[at], plan)
+      verdict.status == deserved_status(design, requirements[at], :estimate(plan))
     }
   }
 

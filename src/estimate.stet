@@ -6,10 +6,13 @@ import ./batch { Batch, Plan, Rerun, max_batches }
 import ./design { Design }
 import ./outcome { Finding, are_reported, meets, meets_all, try_batch }
 import ./problem { Problem }
-import ./requirement { Requirement, Sample, margin_means_met }
+import ./requirement { Requirement, Sample }
+import ./scope { Scope }
 import ./sense { is_fault_of_batch }
 import ./variation { Source, Variation, has_each_error_once, sources }
-import ./verdict { Status, Verdict, status_of }
+import ./verdict {
+  Status, Verdict, deserved_status, is_worst_in, status_is_deserved, status_of, stays_within_limits,
+}
 
 // How one requirement does over the report's variations, every batch and every rerun.
 pub data YieldVerdict {
@@ -42,19 +45,6 @@ pub data Estimate {
   verdicts: List<YieldVerdict>,
 }
 
-// Whether it's one of the report's variations, or one of the first `count` batches or their reruns.
-spec fn is_tried(variation: Variation, design: Design, plan: Plan, count: Int) -> Bool {
-  match variation {
-    :batch(batch) => is_among(batch, plan, count)
-    :rerun(rerun) => is_among(rerun.batch, plan, count) and rerun.without.is_in(design)
-    else => variation.is_tested(design)
-  }
-}
-
-spec fn is_among(batch: Batch, plan: Plan, count: Int) -> Bool {
-  0 <= batch.number < count and batch.seed == plan.seed and batch.spread == plan.spread
-}
-
 pub spec fn count_good(design: Design, requirements: [Requirement], plan: Plan, count: Int) -> Int {
   require 0 <= count <= 1_000_000
 
@@ -79,44 +69,6 @@ pub spec fn count_failed(design: Design, requirement: Requirement, plan: Plan, c
   require 0 <= count <= 1_000_000
 
   range_list(0, count).count(number => not meets(design, :batch(plan.batch(number)), requirement))
-}
-
-// Whether the sample is a real one of a variation that's tried, and no other has less margin.
-pub spec fn is_worst_tried(
-  worst: Sample,
-  design: Design,
-  requirement: Requirement,
-  plan: Plan,
-  count: Int,
-) -> Bool {
-  opaque
-  is_tried(worst.variation, design, plan, count)
-    and requirement.is_true_sample(design, worst.variation, worst)
-    and every variation: Variation {
-      if is_tried(variation, design, plan, count) {
-        requirement.always_leaves(design, variation, worst.margin)
-      }
-    }
-}
-
-// What the customer needs, in words that have nothing to do with margins.
-pub spec fn no_trial_fails(design: Design, requirement: Requirement, plan: Plan) -> Bool {
-  every variation: Variation {
-    if is_tried(variation, design, plan, plan.batches) { requirement.is_met(design, variation) }
-  }
-}
-
-pub spec fn deserved_yield_status(design: Design, requirement: Requirement, plan: Plan) -> Status {
-  opaque
-  if not requirement.is_met(design, :as_designed) { return :fails_as_designed }
-
-  has_room = every variation: Variation {
-    if is_tried(variation, design, plan, plan.batches) {
-      requirement.always_leaves(design, variation, 1e-9)
-    }
-  }
-
-  if has_room { :enough_margin } else { :too_little_margin }
 }
 
 // Whether each error is here once, with the batches that removing it would save.
@@ -150,9 +102,16 @@ pub spec fn YieldVerdict.is_true(
   require 0 <= plan.batches <= 1_000_000
 
   @failed_batches == count_failed(design, requirement, plan, plan.batches)
-    and is_worst_tried(@worst, design, requirement, plan, plan.batches)
-    and @status == deserved_yield_status(design, requirement, plan)
-    and (@status != :enough_margin or no_trial_fails(design, requirement, plan))
+    and is_worst_in(@worst, design, requirement, :estimate(plan))
+    and @status == deserved_status(design, requirement, :estimate(plan))
+    and (@status != :enough_margin or stays_within_limits(design, requirement, :estimate(plan)))
+}
+
+// The scope of an estimate that has only got this far.
+spec fn first_batches(plan: Plan, count: Int) -> Scope {
+  require 0 <= count <= 1_000_000
+
+  :estimate(Plan { ..plan, batches: count })
 }
 
 // What the batches so far have shown of one requirement.
@@ -171,7 +130,7 @@ spec fn Tally.is_of_first(
 
   0 <= count <= 1_000_000
     and @failed_batches == count_failed(design, requirement, plan, count)
-    and is_worst_tried(@worst, design, requirement, plan, count)
+    and is_worst_in(@worst, design, requirement, first_batches(plan, count))
 }
 
 // A tie keeps the earlier sample.
@@ -250,8 +209,9 @@ pub fn try_batches(
 
   verdicts = List.filled_by(tallies.size, at => {
     Tally { failed_batches, worst } = tallies[at]
-    proof status_is_deserved(reported[at], worst, design, requirements[at], plan)
-    YieldVerdict { status: status_of(reported[at].as_designed, worst), failed_batches, worst }
+    as_designed = reported[at].as_designed
+    proof status_is_deserved(as_designed, worst, design, requirements[at], :estimate(plan))
+    YieldVerdict { status: status_of(as_designed, worst), failed_batches, worst }
   })
 
   Estimate {

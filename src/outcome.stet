@@ -8,9 +8,10 @@ import ./light { Ray }
 import ./model { is_design_again, reflectance_of }
 import ./problem { Problem }
 import ./requirement { Requirement, Sample, leaves_less }
+import ./scope { Scope }
 import ./sense { design_makes_sense, is_fault_of_batch, is_fault_of_testing, job_makes_sense }
 import ./variation { Baseline, Source, Trial, Variation, can_try, has_each_error_once }
-import ./verdict { Verdict, worst_of }
+import ./verdict { Verdict, is_worst_in, worst_of }
 
 // How a batch did against one requirement.
 pub data Finding {
@@ -41,13 +42,7 @@ pub spec fn meets_all(design: Design, variation: Variation, requirements: [Requi
 pub spec fn Finding.is_true(self, design: Design, requirement: Requirement, batch: Batch) -> Bool {
   opaque
   @is_met == meets(design, :batch(batch), requirement)
-    and @worst.variation.is_tested_with(design, :batch(batch))
-    and requirement.is_true_sample(design, @worst.variation, @worst)
-    and every variation: Variation {
-      if variation.is_tested_with(design, :batch(batch)) {
-        requirement.always_leaves(design, variation, @worst.margin)
-      }
-    }
+    and is_worst_in(@worst, design, requirement, :batch(batch))
 }
 
 // Whether the job makes sense, and these are its report's verdicts.
@@ -122,7 +117,7 @@ spec fn Lineup.is_ready(self, design: Design) -> Bool {
 // Whether these are the batch, and then all of its reruns.
 spec fn is_whole_batch(variations: [Variation], design: Design, batch: Batch) -> Bool {
   variations.size > 0 and variations[0] == :batch(batch) and every variation: Variation {
-    variations.has(variation) == variation.is_tested_with(design, :batch(batch))
+    variations.has(variation) == Scope.batch(batch).has(design, variation)
   }
 }
 
@@ -168,7 +163,7 @@ fn Lineup.worst_samples(
   proved require @is_ready(design), requirement.is_valid()
   proved require requirement.is_worst_sample(design, :as_designed, as_designed)
   claim if fails problem {
-    is_fault_of_testing(problem, design, @baseline.variation, requirement.light)
+    is_fault_of_testing(problem, design, @baseline.scope(), requirement.light)
   }
 
   claim if succeeds { are_worst_samples(result, design, requirement, @variations) }

@@ -145,7 +145,7 @@ fn Requirement.reflectances_at(
   proved require can_try(design, baseline, trials), @light.has(ray)
   claim if succeeds { has_indexes_at(design, ray.wavelength_nm) }
   claim if fails problem {
-    is_fault_of_testing(problem, design, baseline.variation, @light)
+    is_fault_of_testing(problem, design, baseline.scope(), @light)
   }
 
   claim if succeeds {
@@ -172,7 +172,7 @@ pub fn Requirement.worst_samples(
   proved require can_try(design, baseline, trials), @is_valid()
   claim if succeeds { can_shine_on(design, @light) }
   claim if fails problem {
-    is_fault_of_testing(problem, design, baseline.variation, @light)
+    is_fault_of_testing(problem, design, baseline.scope(), @light)
   }
 
   claim if succeeds { result.size == trials.size }

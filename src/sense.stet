@@ -7,8 +7,9 @@ import ./dispersion { Dispersion, IndexPoint }
 import ./light { Light, Ray }
 import ./model { split_of }
 import ./problem { MissingIndex, Problem }
-import ./variation { Variation }
 import ./requirement { Requirement }
+import ./scope { Scope }
+import ./variation { Variation }
 
 spec fn is_over_zero(x: F64) -> Bool { 0.0 < x < F64.infinity() }
 spec fn is_zero_or_over(x: F64) -> Bool { 0.0 <= x < F64.infinity() }
@@ -253,7 +254,7 @@ pub spec fn is_fault_of_requirement(
 pub spec fn is_fault_of_testing(
   problem: Problem,
   design: Design,
-  baseline: Variation,
+  scope: Scope,
   light: Light,
 ) -> Bool {
   opaque
@@ -261,8 +262,7 @@ pub spec fn is_fault_of_testing(
   claim if result { problem is :overflow(_) or not can_shine_on(design, light) }
 
   is_fault_of_light(problem, light) or any variation: Variation {
-    variation.is_tested_with(design, baseline)
-      and is_fault_of_sample(problem, design, variation, light)
+    scope.has(design, variation) and is_fault_of_sample(problem, design, variation, light)
   }
 }
 
@@ -279,7 +279,7 @@ pub spec fn is_fault_of_job(problem: Problem, design: Design, requirements: [Req
     or (problem is :no_requirements and requirements.size == 0)
     or any at, requirement in requirements {
       is_fault_of_requirement(problem, at, requirement)
-        or is_fault_of_testing(problem, design, :as_designed, requirement.light)
+        or is_fault_of_testing(problem, design, :report, requirement.light)
     }
 }
 

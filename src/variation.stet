@@ -7,6 +7,7 @@ import ./design { Design }
 import ./light { Ray }
 import ./model { films_of, is_design_again, seam_of, split_of, split_of_films, thickness_of }
 import ./optics { Change }
+import ./scope { Scope }
 import ./sense { design_makes_sense }
 
 // One process error: a layer's own, or the one that a material's layers share.
@@ -30,15 +31,6 @@ pub spec fn Source.is_in(self, design: Design) -> Bool {
   }
 }
 
-// Whether a report tests it.
-pub spec fn Variation.is_tested(self, design: Design) -> Bool {
-  match self {
-    :as_designed => true
-    :thinner(source) | :thicker(source) => source.is_in(design)
-    :batch(_) | :rerun(_) => false
-  }
-}
-
 // The design or the batch that it's one error away from, at most.
 pub spec fn Variation.baseline(self) -> Variation {
   match self {
@@ -55,11 +47,6 @@ fn Variation.changed_error(self) -> Source? {
     :thinner(source) | :thicker(source) => source
     :rerun(rerun) => rerun.without
   }
-}
-
-pub spec fn Variation.is_tested_with(self, design: Design, baseline: Variation) -> Bool {
-  @baseline() == baseline
-    and if @changed_error() is some(source) { source.is_in(design) } else { true }
 }
 
 // Whether these are all of the design's errors, and each is here just once.
@@ -167,6 +154,11 @@ pub spec fn Baseline.is_of(self, design: Design) -> Bool {
     and every at, nm in @thicknesses_nm { identical(nm, thickness_of(design, @variation, at)) }
 }
 
+// The variations that are worked out from it.
+pub spec fn Baseline.scope(self) -> Scope {
+  if @variation is :batch(batch) { :batch(batch) } else { :report }
+}
+
 pub fn Baseline.new(design: Design, variation: Variation) -> Baseline {
   proved require design.has_its_materials(), variation.baseline() == variation
   claim result.variation == variation and result.is_of(design)
@@ -228,7 +220,7 @@ fn Baseline.changed_to(self, design: Design, variation: Variation) -> List<F64> 
 
 pub spec fn can_try(design: Design, baseline: Baseline, trials: [Trial]) -> Bool {
   design_makes_sense(design) and baseline.is_of(design) and every trial in trials {
-    trial.variation.is_tested_with(design, baseline.variation)
+    baseline.scope().has(design, trial.variation)
       and trial.variation.is_made_by(design, trial.change)
   }
 }

@@ -5,6 +5,7 @@ part proofs/verdict
 import ./design { Design }
 import ./problem { Problem }
 import ./requirement { Requirement, Sample, leaves_less, margin_means_met }
+import ./scope { Scope }
 import ./sense { can_shine_on, design_makes_sense, is_fault_of_testing }
 import ./sensitivity { Sensitivity, is_ranked, rank }
 import ./variation { Baseline, Source, Trial, Variation, has_each_error_once, sources }
@@ -32,15 +33,25 @@ pub fn status_of(as_designed: Sample, worst: Sample) -> Status {
   if worst.has_room() { :enough_margin } else { :too_little_margin }
 }
 
+// Whether the sample is a real one of a variation in the scope, and no other has less margin.
+pub spec fn is_worst_in(
+  worst: Sample,
+  design: Design,
+  requirement: Requirement,
+  scope: Scope,
+) -> Bool {
+  opaque
+  scope.has(design, worst.variation)
+    and requirement.is_true_sample(design, worst.variation, worst)
+    and every variation: Variation {
+      if scope.has(design, variation) { requirement.always_leaves(design, variation, worst.margin) }
+    }
+}
+
 // Whether the verdict's two samples are real ones, and no others are worse.
 pub spec fn Verdict.names_the_worst(self, design: Design, requirement: Requirement) -> Bool {
-  opaque
   requirement.is_worst_sample(design, :as_designed, @as_designed)
-    and @worst.variation.is_tested(design)
-    and requirement.is_true_sample(design, @worst.variation, @worst)
-    and every variation: Variation {
-      if variation.is_tested(design) { requirement.always_leaves(design, variation, @worst.margin) }
-    }
+    and is_worst_in(@worst, design, requirement, :report)
 }
 
 pub spec fn Verdict.errors(self) -> [Source] {
@@ -70,18 +81,18 @@ spec fn is_true_effect(
 }
 
 // What the customer needs, in words that have nothing to do with margins.
-pub spec fn stays_within_limits(design: Design, requirement: Requirement) -> Bool {
+pub spec fn stays_within_limits(design: Design, requirement: Requirement, scope: Scope) -> Bool {
   every variation: Variation {
-    if variation.is_tested(design) { requirement.is_met(design, variation) }
+    if scope.has(design, variation) { requirement.is_met(design, variation) }
   }
 }
 
-pub spec fn deserved_status(design: Design, requirement: Requirement) -> Status {
+pub spec fn deserved_status(design: Design, requirement: Requirement, scope: Scope) -> Status {
   opaque
   if not requirement.is_met(design, :as_designed) { return :fails_as_designed }
 
   has_room = every variation: Variation {
-    if variation.is_tested(design) { requirement.always_leaves(design, variation, 1e-9) }
+    if scope.has(design, variation) { requirement.always_leaves(design, variation, 1e-9) }
   }
 
   if has_room { :enough_margin } else { :too_little_margin }
@@ -91,12 +102,17 @@ pub fn judge(design: Design, requirement: Requirement) -> Verdict fails Problem 
   proved require design_makes_sense(design), requirement.is_valid()
   claim if succeeds { can_shine_on(design, requirement.light) }
   claim if fails problem {
-    is_fault_of_testing(problem, design, :as_designed, requirement.light)
+    is_fault_of_testing(problem, design, :report, requirement.light)
   }
 
   claim if succeeds { result.names_the_worst(design, requirement) }
-  claim if succeeds { result.status == deserved_status(design, requirement) }
-  claim if succeeds and result.status == :enough_margin { stays_within_limits(design, requirement) }
+  claim if succeeds {
+    result.status == deserved_status(design, requirement, :report)
+  }
+
+  claim if succeeds and result.status == :enough_margin {
+    stays_within_limits(design, requirement, :report)
+  }
 
   // **The worst error comes first.**
   claim if succeeds { is_ranked(result.sensitivities) }
@@ -121,21 +137,19 @@ pub fn judge(design: Design, requirement: Requirement) -> Verdict fails Problem 
   sensitivities = rank(effects)
   proof permutation_map(sensitivities, effects, sensitivity => sensitivity.source)
 
-  status = status_of(as_designed, worst)
-  verdict = Verdict { status, as_designed, worst, sensitivities }
-  proof status_is_deserved(verdict, design, requirement)
-  verdict
+  proof status_is_deserved(as_designed, worst, design, requirement, :report)
+  Verdict { status: status_of(as_designed, worst), as_designed, worst, sensitivities }
 }
 
-// Whether these are the worst samples of all the tested variations.
+// Whether these are the worst samples of all the report's variations.
 spec fn has_worst_of_each(samples: [Sample], design: Design, requirement: Requirement) -> Bool {
   are_worst = every sample in samples {
-    sample.variation.is_tested(design)
+    Scope.report.has(design, sample.variation)
       and requirement.is_worst_sample(design, sample.variation, sample)
   }
 
   are_worst and every variation: Variation {
-    if variation.is_tested(design) {
+    if Scope.report.has(design, variation) {
       any sample in samples { sample.variation == variation }
     }
   }
@@ -144,14 +158,14 @@ spec fn has_worst_of_each(samples: [Sample], design: Design, requirement: Requir
 fn try_each(design: Design, requirement: Requirement, variations: [Variation]) -> List<Sample>
     fails Problem {
   proved require design_makes_sense(design), requirement.is_valid()
-  proved require every variation in variations { variation.is_tested(design) }
+  proved require every variation in variations { Scope.report.has(design, variation) }
   proved require every variation: Variation {
-    if variation.is_tested(design) { variations.has(variation) }
+    if Scope.report.has(design, variation) { variations.has(variation) }
   }
 
   claim if succeeds { can_shine_on(design, requirement.light) }
   claim if fails problem {
-    is_fault_of_testing(problem, design, :as_designed, requirement.light)
+    is_fault_of_testing(problem, design, :report, requirement.light)
   }
 
   claim if succeeds { has_worst_of_each(result, design, requirement) }

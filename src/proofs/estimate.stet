@@ -14,37 +14,14 @@ proof fn tally_stays_true(
 
   spec worst = tally.after(finding).worst
   prove every variation: Variation {
-    is_tried(variation, design, plan, number + 1)
-      == (is_tried(variation, design, plan, number)
-        or variation.is_tested_with(design, :batch(plan.batch(number))))
+    first_batches(plan, number + 1).has(design, variation)
+      == (first_batches(plan, number).has(design, variation)
+        or Scope.batch(plan.batch(number)).has(design, variation))
   }
 
   prove every variation: Variation {
-    if is_tried(variation, design, plan, number + 1) {
+    if first_batches(plan, number + 1).has(design, variation) {
       requirement.always_leaves(design, variation, worst.margin)
     }
-  }
-}
-
-proof fn status_is_deserved(
-  reported: Verdict,
-  worst: Sample,
-  design: Design,
-  requirement: Requirement,
-  plan: Plan,
-) {
-  require requirement.is_valid(), reported.names_the_worst(design, requirement)
-  require is_worst_tried(worst, design, requirement, plan, plan.batches)
-
-  spec status = status_of(reported.as_designed, worst)
-  claim status == deserved_yield_status(design, requirement, plan)
-  claim if status == :enough_margin { no_trial_fails(design, requirement, plan) }
-
-  prove every variation: Variation {
-    if is_tried(variation, design, plan, plan.batches) and worst.margin >= 0.0 {
-      requirement.is_met(design, variation)
-    }
-  } by {
-    margin_means_met(requirement, design, variation, worst.margin)
   }
 }

@@ -9,7 +9,7 @@ proof fn no_variation_is_worse(
   require has_worst_of_each(samples, design, requirement)
   require every sample in samples { least <= sample.margin }
   claim every variation: Variation {
-    if variation.is_tested(design) { requirement.always_leaves(design, variation, least) }
+    if Scope.report.has(design, variation) { requirement.always_leaves(design, variation, least) }
   }
 
   prove every sample in samples { requirement.always_leaves(design, sample.variation, least) } by {
@@ -17,17 +17,25 @@ proof fn no_variation_is_worse(
   }
 }
 
-proof fn status_is_deserved(verdict: Verdict, design: Design, requirement: Requirement) {
-  require requirement.is_valid(), verdict.names_the_worst(design, requirement)
-  require verdict.status == status_of(verdict.as_designed, verdict.worst)
-  claim verdict.status == deserved_status(design, requirement)
-  claim if verdict.status == :enough_margin { stays_within_limits(design, requirement) }
+pub proof fn status_is_deserved(
+  as_designed: Sample,
+  worst: Sample,
+  design: Design,
+  requirement: Requirement,
+  scope: Scope,
+) {
+  require requirement.is_valid(), requirement.is_worst_sample(design, :as_designed, as_designed)
+  require is_worst_in(worst, design, requirement, scope)
+
+  spec status = status_of(as_designed, worst)
+  claim status == deserved_status(design, requirement, scope)
+  claim if status == :enough_margin { stays_within_limits(design, requirement, scope) }
 
   prove every variation: Variation {
-    if variation.is_tested(design) and verdict.worst.margin >= 0.0 {
+    if scope.has(design, variation) and worst.margin >= 0.0 {
       requirement.is_met(design, variation)
     }
   } by {
-    margin_means_met(requirement, design, variation, verdict.worst.margin)
+    margin_means_met(requirement, design, variation, worst.margin)
   }
 }
