@@ -4,13 +4,11 @@ part proofs/outcome
 
 import ./batch { Batch, Rerun }
 import ./design { Design }
-import ./light { Ray }
-import ./model { is_design_again, reflectance_of }
+import ./lineup { Lineup, are_worst_samples, is_whole_batch }
 import ./problem { Problem }
 import ./requirement { Requirement, Sample, leaves_less }
-import ./scope { Scope }
-import ./sense { design_makes_sense, is_fault_of_batch, is_fault_of_testing, job_makes_sense }
-import ./variation { Baseline, Source, Trial, Variation, can_try, has_each_error_once }
+import ./sense { is_fault_of_batch, job_makes_sense }
+import ./variation { Source, Variation, has_each_error_once }
 import ./verdict { Verdict, is_worst_in, worst_of }
 
 // How a batch did against one requirement.
@@ -101,81 +99,4 @@ fn all_have_room(rows: [List<Sample>], at: Int) -> Bool {
   proved require every samples in rows { 0 <= at < samples.size }
 
   rows.all(samples => samples[at].has_room())
-}
-
-// A batch and then its reruns, with a trial for each.
-data Lineup { baseline: Baseline, variations: List<Variation>, trials: List<Trial> }
-
-spec fn Lineup.is_ready(self, design: Design) -> Bool {
-  can_try(design, @baseline, @trials)
-    and @trials.size == @variations.size
-    and every at, variation in @variations {
-      @trials[at].variation == variation or is_design_again(design, variation)
-    }
-}
-
-// Whether these are the batch, and then all of its reruns.
-spec fn is_whole_batch(variations: [Variation], design: Design, batch: Batch) -> Bool {
-  variations.size > 0 and variations[0] == :batch(batch) and every variation: Variation {
-    variations.has(variation) == Scope.batch(batch).has(design, variation)
-  }
-}
-
-fn Lineup.new(design: Design, batch: Batch, errors: [Source]) -> Lineup {
-  proved require design_makes_sense(design), has_each_error_once(errors, design)
-  claim result.is_ready(design) and result.baseline.variation == :batch(batch)
-  claim is_whole_batch(result.variations, design, batch)
-  claim result.variations.size == 1 + errors.size and every at, without in errors {
-    result.variations[1 + at] == :rerun(Rerun { batch, without })
-  }
-
-  baseline = Baseline(design, :batch(batch))
-  variations =
-    [baseline.variation] + errors.map(without => Variation.rerun(Rerun { batch, without }))
-
-  // A rerun that's the design again needs no trial, so the batch's own holds its place.
-  trials = variations.map(variation => {
-    tried = if baseline.is_undone_by(design, variation) { baseline.variation } else { variation }
-    Trial(design, baseline, tried)
-  })
-
-  Lineup { baseline, variations, trials }
-}
-
-spec fn are_worst_samples(
-  samples: [Sample],
-  design: Design,
-  requirement: Requirement,
-  variations: [Variation],
-) -> Bool {
-  samples.size == variations.size
-    and every at, sample in samples { requirement.is_worst_sample(design, variations[at], sample) }
-}
-
-// A rerun that's the design again gets the design's sample. Worked out from its batch, it would
-// round differently, and could win what should be a tie.
-fn Lineup.worst_samples(
-  self,
-  design: Design,
-  requirement: Requirement,
-  as_designed: Sample,
-) -> List<Sample> fails Problem {
-  proved require @is_ready(design), requirement.is_valid()
-  proved require requirement.is_worst_sample(design, :as_designed, as_designed)
-  claim if fails problem {
-    is_fault_of_testing(problem, design, @baseline.scope(), requirement.light)
-  }
-
-  claim if succeeds { are_worst_samples(result, design, requirement, @variations) }
-
-  samples = requirement.worst_samples(design, @baseline, @trials)
-  List.filled_by(samples.size, at => {
-    variation = @variations[at]
-    proof design_again_has_its_sample(design, requirement, variation, as_designed)
-    if @trials[at].variation == variation {
-      samples[at]
-    } else {
-      Sample { ..as_designed, variation }
-    }
-  })
 }

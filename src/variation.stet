@@ -166,6 +166,23 @@ pub fn Baseline.new(design: Design, variation: Variation) -> Baseline {
   Baseline { variation, thicknesses_nm: variation.thicknesses_nm(design) }
 }
 
+// Only the layers that move are worked out again, or each rerun would draw all of its settings.
+pub fn Baseline.thicknesses_in(self, design: Design, variation: Variation) -> List<F64> {
+  proved require design.has_its_materials(), @is_of(design), variation.baseline() == @variation
+  claim result.size == design.layers.size
+  claim every at, nm in result { identical(nm, thickness_of(design, variation, at)) }
+
+  var after = copy @thicknesses_nm
+  source = variation.changed_error() else return after
+  for at, layer in design.layers {
+    if source == :layer(at) or source == :material(layer.material) {
+      after[at] = variation.thickness_nm(design, at)
+    }
+  }
+
+  after
+}
+
 // Whether this change to its baseline gives every layer its thickness in this variation.
 pub spec fn Variation.is_made_by(self, design: Design, change: Change) -> Bool {
   opaque
@@ -183,39 +200,23 @@ pub spec fn Variation.is_made_by(self, design: Design, change: Change) -> Bool {
 // A variation with the change that it makes to its baseline, which is the same for every ray.
 pub data Trial { variation: Variation, change: Change }
 
-pub fn Trial.new(design: Design, baseline: Baseline, variation: Variation) -> Trial {
+// The thicknesses are the variation's. lineup.stet says why the design again gets no trial.
+pub fn Trial.new(
+  design: Design,
+  baseline: Baseline,
+  variation: Variation,
+  thicknesses_nm: [F64],
+) -> Trial {
   proved require design.has_its_materials(), baseline.is_of(design)
   proved require variation.baseline() == baseline.variation, not is_design_again(design, variation)
-  claim result.variation == variation and variation.is_made_by(design, result.change)
-
-  after = baseline.changed_to(design, variation)
-  Trial { variation, change: Change.between(baseline.thicknesses_nm, after) }
-}
-
-pub fn Baseline.is_undone_by(self, design: Design, variation: Variation) -> Bool {
-  proved require design.has_its_materials(), @is_of(design), variation.baseline() == @variation
-  claim result == is_design_again(design, variation)
-
-  if variation is not :rerun(_) { return false }
-  after = @changed_to(design, variation)
-  every at, layer in design.layers { after[at] == layer.thickness_nm }
-}
-
-// Only the layers that move are worked out again, or each rerun would draw all of its settings.
-fn Baseline.changed_to(self, design: Design, variation: Variation) -> List<F64> {
-  proved require design.has_its_materials(), @is_of(design), variation.baseline() == @variation
-  claim result.size == design.layers.size
-  claim every at, nm in result { identical(nm, thickness_of(design, variation, at)) }
-
-  var after = copy @thicknesses_nm
-  source = variation.changed_error() else return after
-  for at, layer in design.layers {
-    if source == :layer(at) or source == :material(layer.material) {
-      after[at] = variation.thickness_nm(design, at)
-    }
+  proved require thicknesses_nm.size == design.layers.size
+  proved require every at, nm in thicknesses_nm {
+    identical(nm, thickness_of(design, variation, at))
   }
 
-  after
+  claim result.variation == variation and variation.is_made_by(design, result.change)
+
+  Trial { variation, change: Change.between(baseline.thicknesses_nm, thicknesses_nm) }
 }
 
 pub spec fn can_try(design: Design, baseline: Baseline, trials: [Trial]) -> Bool {

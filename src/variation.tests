@@ -81,6 +81,7 @@ test "a rerun's trial changes only what its error moved" (batch: Batch) {
   baseline = Baseline(sandwich(), :batch(batch))
   (without, size) = each((Source.layer(0), 1), (Source.layer(1), 0), (Source.material(titania), 3))
   variation = Variation.rerun(Rerun { batch, without })
-  expect Trial(sandwich(), baseline, variation).change
+  thicknesses_nm = baseline.thicknesses_in(sandwich(), variation)
+  expect Trial(sandwich(), baseline, variation, thicknesses_nm).change
     == Change { thicknesses_nm: variation.thicknesses_nm(sandwich())[..size] }
 }

@@ -175,7 +175,10 @@ fn try_each(design: Design, requirement: Requirement, variations: [Variation]) -
   }
 
   baseline = Baseline(design, :as_designed)
-  trials = variations.map(variation => Trial(design, baseline, variation))
+  trials = variations.map(variation => {
+    Trial(design, baseline, variation, baseline.thicknesses_in(design, variation))
+  })
+
   requirement.worst_samples(design, baseline, trials)
 }
 
