@@ -73,8 +73,10 @@ pub fn Lineup.new(design: Design, batch: Batch, errors: [Source]) -> Lineup {
     rerun = Variation.rerun(Rerun { batch, without })
     thicknesses_nm = baseline.thicknesses_in(design, rerun)
 
-    // Without these, the invariant takes a long search.
+    // This is the variation that the next entry stands for.
     prove variations[1 + next] == rerun
+
+    // The code's test is the model's. Without this step, the invariant takes a long search.
     prove are_as_designed(thicknesses_nm, design) == is_design_again(design, rerun)
 
     if are_as_designed(thicknesses_nm, design) {

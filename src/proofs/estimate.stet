@@ -12,16 +12,9 @@ proof fn tally_stays_true(
   require finding.is_true(design, requirement, plan.batch(number))
   claim tally.after(finding).is_of_first(number + 1, design, requirement, plan)
 
-  spec worst = tally.after(finding).worst
   prove every variation: Variation {
     first_batches(plan, number + 1).has(design, variation)
       == (first_batches(plan, number).has(design, variation)
         or Scope.batch(plan.batch(number)).has(design, variation))
-  }
-
-  prove every variation: Variation {
-    if first_batches(plan, number + 1).has(design, variation) {
-      requirement.always_leaves(design, variation, worst.margin)
-    }
   }
 }

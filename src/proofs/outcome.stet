@@ -51,7 +51,6 @@ proof fn finding_is_true(
   require every sample in samples { finding.worst.margin <= sample.margin }
   claim finding.is_true(design, requirement, batch)
 
-  worst_sample_decides(design, requirement, :batch(batch), samples[0])
   prove every at, variation in variations {
     requirement.always_leaves(design, variation, finding.worst.margin)
   } by {
